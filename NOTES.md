@@ -1,0 +1,21 @@
+# Notes
+
+## Open questions about the spec
+- **Which order is best when some job has to be late?** The spec only says that due dates come first.
+  We take the fewest late jobs, then the fewest minutes late in total, then the least changeover. So
+  one job may be made very late to keep two others on time.
+- **Does a purge's time include its intermediate materials?** We take it that it doesn't. Each
+  material has its own time, and these are added to the time for loading the new resin.
+- **Is a missing mold change forbidden, as a missing resin transition is?** We take it for a gap in
+  the data, and refuse the input, naming the two molds.
+- **Can a purge overlap a mold change?** We take it that it can't. The mold is changed first.
+
+## Rules that must always hold
+1. Every job I hand in is run exactly once, for its full run time.
+2. The machine never goes from one resin to another unless my table lists that direction, and that
+   includes the resin it starts with.
+3. Every purge material I listed is run, in my order and for its full time, however urgent the job.
+4. The times add up: every mold change and purge is counted, and nothing overlaps.
+5. Every late job is named, and no job that's on time is.
+6. A due date is never given up to save changeover time.
+7. I'm told that no order exists, or that an order is the best possible, only when that's true.
