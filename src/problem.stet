@@ -1,0 +1,55 @@
+// What the scheduler supplies: the jobs, the machine's state, and the two changeover tables.
+
+// The minutes in 10,000 years, which is as far as the calendar reaches.
+pub const max_minutes = 10_000 * 366 * 24 * 60
+
+pub type Minutes = Int where 0 <= it <= max_minutes
+
+// Minutes from any origin that the caller chooses, so long as all times share it.
+pub type Time = Int where -max_minutes <= it <= max_minutes
+
+// A job is on time if its run ends at `due` or before.
+pub data Job { id: Text, mold: Text, resin: Text, run_minutes: Minutes, due: Time }
+
+// What's on the machine.
+pub data Setup { mold: Text, resin: Text }
+
+// A none stands for any other mold.
+pub data MoldChange { from: Text?, to: Text? }
+
+pub data Transition { from: Text, to: Text }
+pub data PurgeMaterial { name: Text, minutes: Minutes }
+
+// The materials go through the barrel in order, and then the new resin does, for `load_minutes`.
+pub data Purge { materials: List<PurgeMaterial> = [], load_minutes: Minutes = 0 }
+
+pub data Problem {
+  jobs: List<Job>,
+  start: Time,
+  setup: Setup,
+  mold_changes: Map<MoldChange, Minutes>,
+  purges: Map<Transition, Purge>,
+}
+
+pub fn Job.setup(self) -> Setup { Setup { mold: @mold, resin: @resin } }
+
+pub fn Purge.total_minutes(self) -> Int {
+  @materials.sum(material => material.minutes) + @load_minutes
+}
+
+// Returns none if the table gives no time for the change. The most specific entry wins, and one
+// that names the new mold is more specific than one that names the old.
+pub fn Problem.mold_change_minutes(self, from: Str, to: Str) -> Minutes? {
+  if from == to { return 0 }
+  @mold_changes.get(MoldChange { from, to })
+    else @mold_changes.get(MoldChange { from: none, to })
+    else @mold_changes.get(MoldChange { from, to: none })
+    else @mold_changes.get(MoldChange { from: none, to: none })
+}
+
+// Returns none if the transition is forbidden. Staying with a resin is always allowed, and takes
+// no purge unless the table lists one.
+pub fn Problem.purge(self, from: Str, to: Str) -> Purge? {
+  if @purges.get(Transition { from, to }) is some(listed) { return listed }
+  if from == to { Purge {} } else { none }
+}
