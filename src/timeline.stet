@@ -1,0 +1,175 @@
+// Turns an order of jobs into a timeline. Every result goes through here, so the rules about purges
+// and times hold whatever the search proposes.
+import ./problem { Job, Problem, Purge, PurgeMaterial, Setup, Transition }
+
+pub data Span { start: Int, end: Int }
+pub data PurgeStep { material: Text, span: Span }
+
+// A job and the changeover before it, in the order that they happen. A span that isn't needed is
+// empty.
+pub data Entry {
+  from: Setup,
+  mold_change: Span,
+  purge_steps: List<PurgeStep>,
+  resin_load: Span,
+  job: Job,
+  run: Span,
+}
+
+pub data LateJob { id: Text, minutes_late: Int }
+pub data Timeline { entries: List<Entry>, late_jobs: List<LateJob>, changeover_minutes: Int }
+
+pub type BadOrder =
+  | not_each_job_once
+  | forbidden(from: Text, to: Text)
+  | no_mold_change_time(from: Text, to: Text)
+
+pub fn Span.minutes(self) -> Int { @end - @start }
+
+// The steps are exactly these materials, back to back from `start` to `end`.
+spec fn runs_materials(
+  steps: [PurgeStep],
+  materials: [PurgeMaterial],
+  start: Int,
+  end: Int,
+) -> Bool {
+  steps.size == materials.size
+    and end == if steps.size == 0 { start } else { steps[steps.size - 1].span.end }
+    and every at in 0..steps.size {
+      steps[at].material == materials[at].name
+        and steps[at].span.start == if at == 0 { start } else { steps[at - 1].span.end }
+        and steps[at].span.end == steps[at].span.start + materials[at].minutes
+    }
+}
+
+// This reads the table itself, so that a slip in `Problem.purge` can't hide behind it.
+spec fn purges_by_the_table(problem: Problem, entry: Entry) -> Bool {
+  load = entry.resin_load
+  if problem.purges.get(Transition { from: entry.from.resin, to: entry.job.resin }) is some(purge) {
+    runs_materials(entry.purge_steps, purge.materials, entry.mold_change.end, load.start)
+      and load.end == load.start + purge.load_minutes
+  } else {
+    entry.from.resin == entry.job.resin
+      and entry.purge_steps.size == 0
+      and entry.mold_change.end == load.start == load.end
+  }
+}
+
+spec fn takes_its_full_time(problem: Problem, entry: Entry) -> Bool {
+  problem.mold_change_minutes(entry.from.mold, entry.job.mold) is some(minutes)
+    and entry.mold_change.end == entry.mold_change.start + minutes
+    and purges_by_the_table(problem, entry)
+    and entry.run.start == entry.resin_load.end
+    and entry.run.end == entry.run.start + entry.job.run_minutes
+}
+
+// Each entry begins when, and with the setup that, the one before it ended.
+spec fn is_unbroken(problem: Problem, entries: [Entry]) -> Bool {
+  every at in 0..entries.size {
+    if at == 0 {
+      entries[at].from == problem.setup and entries[at].mold_change.start == problem.start
+    } else {
+      entries[at].from.mold == entries[at - 1].job.mold
+        and entries[at].from.resin == entries[at - 1].job.resin
+        and entries[at].mold_change.start == entries[at - 1].run.end
+    }
+  }
+}
+
+spec fn names_the_late_jobs(timeline: Timeline) -> Bool {
+  late = timeline.entries.filter(entry => entry.run.end > entry.job.due)
+  timeline.late_jobs.size == late.size and every at in 0..late.size {
+    timeline.late_jobs[at].id == late[at].job.id
+      and timeline.late_jobs[at].minutes_late == late[at].run.end - late[at].job.due
+  }
+}
+
+// All that a timeline promises about its problem.
+pub spec fn is_faithful(problem: Problem, timeline: Timeline) -> Bool {
+  is_permutation(timeline.entries.map(entry => entry.job), problem.jobs)
+    and is_unbroken(problem, timeline.entries)
+    and every entry in timeline.entries { takes_its_full_time(problem, entry) }
+    and names_the_late_jobs(timeline)
+    and timeline.changeover_minutes
+      == timeline.entries.sum(entry => entry.run.start - entry.mold_change.start)
+}
+
+// `order` lists positions in `problem.jobs`.
+pub fn lay_out(problem: Problem, order: [Int]) -> Timeline {
+  claim if succeeds { is_faithful(problem, result) }
+
+  entries = lay_out_jobs(problem, jobs_in_order(problem.jobs, order))
+  late_jobs = entries
+    .filter(entry => entry.run.end > entry.job.due)
+    .map(entry => LateJob { id: entry.job.id, minutes_late: entry.run.end - entry.job.due })
+  changeover_minutes = entries.sum(entry => entry.run.start - entry.mold_change.start)
+  Timeline { entries, late_jobs, changeover_minutes }
+}
+
+fn jobs_in_order(jobs: [Job], order: [Int]) -> List<Job> {
+  claim if succeeds { is_permutation(result, jobs) }
+
+  positions = List.filled_by(jobs.size, at => at)
+  if order.sorted() != positions { fail BadOrder.not_each_job_once }
+  proof permutation_map(order, positions, at => jobs[at])
+  prove identical(positions.map(at => jobs[at]), jobs)
+  order.map(at => jobs[at])
+}
+
+fn lay_out_jobs(problem: Problem, jobs: [Job]) -> List<Entry> {
+  claim if succeeds {
+    result.map(entry => entry.job) == jobs
+      and is_unbroken(problem, result)
+      and every entry in result { takes_its_full_time(problem, entry) }
+  }
+
+  var entries = List<Entry>(), setup = problem.setup, now: Int = problem.start
+  for at, job in jobs {
+    invariant entries.size == at and every done in 0..at { entries[done].job == jobs[done] }
+    invariant is_unbroken(problem, entries)
+    invariant every entry in entries { takes_its_full_time(problem, entry) }
+    invariant setup == if at == 0 { problem.setup } else { jobs[at - 1].setup() }
+    invariant now == if at == 0 { problem.start } else { entries[at - 1].run.end }
+
+    entry = lay_out_job(problem, setup, now, job)
+    setup = job.setup()
+    now = entry.run.end
+    entries.push(entry)
+  }
+
+  entries
+}
+
+fn lay_out_job(problem: Problem, from: Setup, start: Int, job: Job) -> Entry {
+  claim if succeeds {
+    result.from == from and identical(result.job, job) and result.mold_change.start == start
+  }
+
+  claim if succeeds { takes_its_full_time(problem, result) }
+
+  mold_minutes = problem.mold_change_minutes(from.mold, job.mold)
+    else fail BadOrder.no_mold_change_time(from.mold, job.mold)
+  purge = problem.purge(from.resin, job.resin) else fail BadOrder.forbidden(from.resin, job.resin)
+
+  mold_change = Span { start, end: start + mold_minutes }
+  (purge_steps, purged_at) = lay_out_materials(purge, mold_change.end)
+  resin_load = Span { start: purged_at, end: purged_at + purge.load_minutes }
+  run = Span { start: resin_load.end, end: resin_load.end + job.run_minutes }
+  Entry { from, mold_change, purge_steps, resin_load, job, run }
+}
+
+// Returns the steps, and the time at which they're done.
+fn lay_out_materials(purge: Purge, start: Int) -> (List<PurgeStep>, Int) {
+  claim runs_materials(result.0, purge.materials, start, result.1)
+
+  var steps = List<PurgeStep>(), now = start
+  for at, material in purge.materials {
+    invariant runs_materials(steps, purge.materials[..at], start, now)
+
+    span = Span { start: now, end: now + material.minutes }
+    steps.push(PurgeStep { material: material.name, span })
+    now = span.end
+  }
+
+  (steps, now)
+}
