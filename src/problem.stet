@@ -37,10 +37,14 @@ pub fn Purge.total_minutes(self) -> Int {
   @materials.sum(material => material.minutes) + @load_minutes
 }
 
-// Returns none if the table gives no time for the change. The most specific entry wins, and one
-// that names the new mold is more specific than one that names the old.
+// Returns none if the table gives no time for the change.
 pub fn Problem.mold_change_minutes(self, from: Str, to: Str) -> Minutes? {
-  if from == to { return 0 }
+  if from == to { 0 } else { @listed_mold_change(from, to) }
+}
+
+// The most specific entry wins, and one that names the new mold is more specific than one that
+// names the old.
+pub fn Problem.listed_mold_change(self, from: Str, to: Str) -> Minutes? {
   @mold_changes.get(MoldChange { from, to })
     else @mold_changes.get(MoldChange { from: none, to })
     else @mold_changes.get(MoldChange { from, to: none })

@@ -1,4 +1,5 @@
 // Problems that the tests of several modules share.
+import random
 import ./problem {
   Job, Minutes, MoldChange, Problem, Purge, PurgeMaterial, Setup, Time, Transition,
 }
@@ -34,5 +35,40 @@ pub fn shop(jobs: [Job]) -> Problem {
   allow(edit problem, "clear", "white", 10)
   allow(edit problem, "black", "white", 50)
   allow(edit problem, "white", "black", 10)
+  problem
+}
+
+// A problem with few enough molds and resins that jobs share them. The seed also decides how many
+// transitions are forbidden and how tight the due dates are.
+pub fn random_problem(seed: Int, job_count: Size, resin_count: Size = 4) -> Problem {
+  var rng = random.new(seed), problem = shop([])
+  problem.start = rng.between(-500, 500)
+  problem.setup = Setup { mold: "m{rng.below(5)}", resin: "r{rng.below(resin_count + 1)}" }
+  for _ in 0..rng.below(8) {
+    from: Text? = if rng.chance(0.3) { none } else { "m{rng.below(5)}" }
+    to: Text? = if rng.chance(0.3) { none } else { "m{rng.below(5)}" }
+    problem.mold_changes[MoldChange { from, to }] = rng.below(90)
+  }
+
+  share_allowed = [0.35, 0.6, 0.85, 1.0][rng.below(4)]
+  for from in 0..=resin_count {
+    for to in 0..=resin_count {
+      if not rng.chance(if from == to { 0.1 } else { share_allowed }) { continue }
+      materials = List.filled_by(rng.below(3), at => {
+        PurgeMaterial { name: "p{at}", minutes: rng.below(30) }
+      })
+
+      purge = Purge { materials, load_minutes: rng.below(40) }
+      problem.purges[Transition { from: "r{from}", to: "r{to}" }] = purge
+    }
+  }
+
+  horizon = 1 + job_count * [40, 100, 160, 400][rng.below(4)]
+  for at in 0..job_count {
+    due = problem.start + rng.between(-30, horizon)
+    mold = "m{rng.below(4)}"
+    problem.jobs.push(job("j{at}", mold, "r{rng.below(resin_count)}", rng.below(120), due))
+  }
+
   problem
 }
