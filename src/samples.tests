@@ -72,3 +72,13 @@ pub fn random_problem(seed: Int, job_count: Size, resin_count: Size = 4) -> Prob
 
   problem
 }
+
+// One job for each letter of `resins`, on a machine that holds resin "s". Each word of `allowed` is
+// a transition, such as "ab" for a to b.
+pub fn resin_puzzle(resins: Str, allowed: Str) -> Problem {
+  var problem = shop([])
+  problem.setup.resin = "s"
+  for at, resin in resins.char_list() { problem.jobs.push(job("j{at}", "cup", "{resin}")) }
+  for pair in allowed.words() { allow(edit problem, pair[..1], pair[1..], 10) }
+  problem
+}

@@ -1,0 +1,59 @@
+import ./brute_force
+import ./problem { Problem }
+import ./samples { random_problem, resin_puzzle }
+
+fn search(costs: Costs, budget: Int = 1_000_000) -> Outcome {
+  var left = budget
+  find(costs, initial_state.resin, jobs_per_resin(costs), edit left)
+}
+
+// Spells out the route, or says why there's none.
+fn describe(problem: Problem, budget: Int = 1_000_000) -> Text {
+  costs = Costs.new(problem)
+  match search(costs, budget) {
+    :found(route) => route.map(resin => costs.resins[resin]).join("")
+    :impossible => "impossible"
+    :gave_up => "gave up"
+  }
+}
+
+test "a resin is a bridge as many times as it has jobs" {
+  hub = "sa an na bn nb cn nc"
+  expect describe(resin_puzzle("abcnn", hub)) == "anbnc"
+  expect describe(resin_puzzle("abcn", hub)) == "impossible"
+}
+
+test "a job in the starting resin can be kept back as a bridge" {
+  expect describe(resin_puzzle("sab", "sa as sb")) == "asb"
+}
+
+test "a search that runs out of budget doesn't call the problem impossible" {
+  expect describe(resin_puzzle("abc", "sa ab bc"), budget: 5) == "gave up"
+}
+
+test "an obstacle names the resins at fault" {
+  expect find_obstacle(Costs.new(resin_puzzle("ab", "sa ba"))) == :unreachable("b")
+  expect find_obstacle(Costs.new(resin_puzzle("ab", "sa sb"))) == :exclusive("a", "b")
+
+  // There's no job in x, so the machine has no reason to hold it.
+  expect find_obstacle(Costs.new(resin_puzzle("a", "sx xa"))) == :unreachable("a")
+}
+
+test "a route is found just when some order is allowed" (seed: Int, size: u8) {
+  problem = random_problem(seed, size % 8, resin_count: 5)
+  costs = Costs.new(problem)
+  if brute_force.best_totals(problem) is none {
+    expect search(costs) is :impossible
+    return
+  }
+
+  expect find_obstacle(costs) is none
+  :found(route) = search(costs) else panic("an order exists")
+  for at, resin in route {
+    expect costs.allows(if at == 0 { initial_state.resin } else { route[at - 1] }, resin)
+  }
+
+  for resin, count in jobs_per_resin(costs) {
+    expect min(count, 1) <= route.count(stop => stop == resin) <= count
+  }
+}
