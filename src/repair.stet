@@ -1,0 +1,87 @@
+// Turns a draft, which may have forbidden transitions, into an allowed order that's close to it.
+import ./costs { Costs, Task, initial_state }
+import ./routes
+
+// How many lookups may be spent on finding new routes. With none left, the order keeps closer to
+// the last route found, and is still allowed.
+const base_budget = 1_000_000
+const budget_per_job = 1_000
+
+// A route from the machine's resin through all the jobs that are left. Always having one is what
+// keeps the order out of dead ends.
+type WayOut {
+  route: List<Size>,
+  jobs_left: List<Int>,
+  is_ruled_out: List<Bool>,  // No route was found from this resin, and it's too soon to look again.
+  budget: Int,
+}
+
+// At each step, takes the draft's earliest job that's allowed next and leaves a way to finish.
+// `route` is any route from the machine's starting resin.
+pub fn closest_allowed(costs: Costs, draft: [Task], route: [Size]) -> List<Task> {
+  if costs.score(draft) is not none { return draft }
+
+  // Each queue has the positions in the draft of one resin's jobs, with the earliest last.
+  var queues = List.filled(costs.resins.size, List<Size>())
+  for at, task in reverse draft { queues[task.state.resin].push(at) }
+
+  var way_out = WayOut {
+    route,
+    jobs_left: routes.jobs_per_resin(costs),
+    is_ruled_out: List.filled(costs.resins.size, false),
+    budget: base_budget + budget_per_job * draft.size,
+  }
+
+  var order = List<Task>(), resin = initial_state.resin
+  while order.size < draft.size {
+    var earliest = draft.size
+    for next, queue in queues {
+      if way_out.is_ruled_out[next] and next != way_out.route[0] { continue }
+      if queue.last() is some(at) and costs.allows(resin, next) { earliest = min(earliest, at) }
+    }
+
+    task = draft.get(earliest) else panic("the route's first stop is always open")
+    if not way_out.try_to_run(costs, task.state.resin) { continue }
+    resin = task.state.resin
+    _ = queues[resin].pop()
+    order.push(task)
+  }
+
+  order
+}
+
+// Uses up a job of this resin, or rules the resin out if no way to finish from it is found.
+fn WayOut.try_to_run(edit self, costs: Costs, resin: Size) -> Bool {
+  @jobs_left[resin] -= 1
+  if not @reroute(costs, resin) {
+    @jobs_left[resin] += 1
+    @is_ruled_out[resin] = true
+    return false
+  }
+
+  // Using up jobs only closes routes, until a resin is finished and no longer needs a stop.
+  if @jobs_left[resin] == 0 { @is_ruled_out.fill(false) }
+  true
+}
+
+// Makes the route start from `resin`, whose job has already been taken from `jobs_left`.
+fn WayOut.reroute(edit self, costs: Costs, resin: Size) -> Bool {
+  stops = @route.count(stop => stop == resin)
+  if @route[0] == resin {
+    // A resin keeps its last stop for as long as it has jobs.
+    if stops > 1 or @jobs_left[resin] == 0 { _ = @route.remove(0) }
+    return true
+  }
+
+  if stops <= @jobs_left[resin] and costs.allows(resin, @route[0]) { return true }
+  if @budget <= 0 { return false }
+
+  // One hard case mustn't spend it all.
+  allowance = @budget / 8
+  var unspent = allowance
+  outcome = routes.find(costs, resin, @jobs_left, edit unspent)
+  @budget -= allowance - unspent
+  :found(route) = outcome else return false
+  @route = route
+  true
+}

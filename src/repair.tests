@@ -1,0 +1,37 @@
+import random
+import ./samples { random_problem, resin_puzzle }
+
+// Returns none if no order is allowed.
+fn repaired(costs: Costs, draft: [Task]) -> List<Task>? {
+  var budget = 1_000_000
+  outcome = routes.find(costs, initial_state.resin, routes.jobs_per_resin(costs), edit budget)
+  :found(route) = outcome else return none
+  closest_allowed(costs, draft, route)
+}
+
+fn repaired_resins(draft: Str, allowed: Str) -> Text? {
+  costs = Costs.new(resin_puzzle(draft, allowed))
+  (try repaired(costs, costs.tasks)).map(task => costs.resins[task.state.resin]).join("")
+}
+
+test "a later job is pulled forward as a bridge" {
+  expect repaired_resins("abna", "sa an nb ba") == "anba"
+}
+
+test "a resin that can't be returned to is finished first" {
+  expect repaired_resins("abcabc", "sa sb sc ab bc ac") == "aabbcc"
+}
+
+test "a bridge is kept back until it's needed" {
+  expect repaired_resins("nnab", "sn na an nb") == "nanb"
+}
+
+test "any draft becomes an allowed order of the same jobs" (seed: Int, size: u8) {
+  costs = Costs.new(random_problem(seed, size % 40, resin_count: 6))
+  var draft = copy costs.tasks, rng = random.new(seed)
+  rng.shuffle(edit draft)
+
+  order = repaired(costs, draft) else return
+  expect costs.score(order) is not none
+  expect order.sorted_by(task => task.job) == costs.tasks
+}
