@@ -1,0 +1,3 @@
+from,to,minutes
+*,*,45
+cup,lid,30
