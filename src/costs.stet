@@ -122,3 +122,7 @@ pub fn Costs.score(self, order: [Task]) -> Score? {
 
   score
 }
+
+pub fn Costs.allowed_score(self, order: [Task]) -> Score {
+  @score(order) else panic("this order is known to be allowed")
+}

@@ -1,8 +1,8 @@
 // The library's entry point: orders one machine's jobs, and returns their timeline.
 import ./costs { BadInput, Costs, Task, initial_state }
+import ./drafts
 import ./exact
 import ./problem { Problem }
-import ./repair
 import ./routes
 import ./timeline { Timeline }
 
@@ -33,9 +33,7 @@ fn best_order(costs: Costs) -> List<Task> {
   exact.best_order(costs) else fail NoOrder.impossible(routes.find_obstacle(costs))
 }
 
-fn good_order(costs: Costs) -> List<Task> {
-  repair.closest_allowed(costs, costs.tasks.sorted_by(task => task.due), first_route(costs))
-}
+fn good_order(costs: Costs) -> List<Task> { drafts.best_draft(costs, first_route(costs)) }
 
 fn first_route(costs: Costs) -> List<Size> {
   var budget = route_budget + costs.resins.size.pow(3)
