@@ -126,3 +126,7 @@ pub fn Costs.score(self, order: [Task]) -> Score? {
 pub fn Costs.allowed_score(self, order: [Task]) -> Score {
   @score(order) else panic("this order is known to be allowed")
 }
+
+pub inline fn Costs.allowed_changeover(self, from: State, to: State) -> Int {
+  @changeover(from, to) else panic("this transition is known to be allowed")
+}

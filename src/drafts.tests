@@ -1,13 +1,7 @@
-import ./routes
-import ./samples { job, random_problem, shop }
+import ./samples { any_route, job, random_problem, shop }
 
 // Returns none if no order is allowed.
-fn draft_for(costs: Costs) -> List<Task>? {
-  var budget = 1_000_000
-  outcome = routes.find(costs, initial_state.resin, routes.jobs_per_resin(costs), edit budget)
-  :found(route) = outcome else return none
-  best_draft(costs, route)
-}
+fn draft_for(costs: Costs) -> List<Task>? { best_draft(costs, try any_route(costs)) }
 
 test "with time to spare, each mold is mounted once" {
   jobs = List.filled_by(60, at => job("j{at}", "m{at % 5}", "black", due: 10_000 + at))

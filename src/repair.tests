@@ -1,12 +1,9 @@
 import random
-import ./samples { random_problem, resin_puzzle }
+import ./samples { any_route, random_problem, resin_puzzle }
 
 // Returns none if no order is allowed.
 fn repaired(costs: Costs, draft: [Task]) -> List<Task>? {
-  var budget = 1_000_000
-  outcome = routes.find(costs, initial_state.resin, routes.jobs_per_resin(costs), edit budget)
-  :found(route) = outcome else return none
-  closest_allowed(costs, draft, route)
+  closest_allowed(costs, draft, try any_route(costs))
 }
 
 fn repaired_resins(draft: Str, allowed: Str) -> Text? {

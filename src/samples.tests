@@ -1,8 +1,11 @@
 // Problems that the tests of several modules share.
 import random
+import ./costs { Costs, Task, initial_state }
 import ./problem {
   Job, Minutes, MoldChange, Problem, Purge, PurgeMaterial, Setup, Time, Transition,
 }
+import ./repair
+import ./routes
 
 pub fn job(id: Str, mold: Str, resin: Str, run_minutes: Minutes = 60, due: Time = 100_000) -> Job {
   Job { id, mold, resin, run_minutes, due }
@@ -81,4 +84,18 @@ pub fn resin_puzzle(resins: Str, allowed: Str) -> Problem {
   for at, resin in resins.char_list() { problem.jobs.push(job("j{at}", "cup", "{resin}")) }
   for pair in allowed.words() { allow(edit problem, pair[..1], pair[1..], 10) }
   problem
+}
+
+// Returns none if no order is allowed.
+pub fn any_route(costs: Costs) -> List<Size>? {
+  var budget = 1_000_000
+  outcome = routes.find(costs, initial_state.resin, routes.jobs_per_resin(costs), edit budget)
+  if outcome is :found(route) { route } else { none }
+}
+
+// Returns an allowed order, or none if there isn't one.
+pub fn random_order(costs: Costs, seed: Int) -> List<Task>? {
+  var draft = copy costs.tasks, rng = random.new(seed)
+  rng.shuffle(edit draft)
+  repair.closest_allowed(costs, draft, try any_route(costs))
 }

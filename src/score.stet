@@ -23,6 +23,14 @@ pub fn Score.with_job(self, changeover_minutes: Int, lateness: Int) -> Score {
   }
 }
 
+pub fn Score.plus(self, other: Score) -> Score {
+  Score {
+    late_jobs: @late_jobs + other.late_jobs,
+    minutes_late: @minutes_late + other.minutes_late,
+    changeover_minutes: @changeover_minutes + other.changeover_minutes,
+  }
+}
+
 test "with equal lateness, less changeover is better" {
   expect Score { changeover_minutes: 1 }.is_better_than(Score { changeover_minutes: 2 })
   expect not Score {}.is_better_than(Score {})

@@ -1,0 +1,197 @@
+// A stretch of an order that's being rearranged. It works out what a move would do to the whole
+// order's score, while reading only the jobs inside it.
+import ./costs { Costs, State, Task, initial_state }
+import ./score { Score }
+
+// Swaps the jobs in `a..b` with those in `c..d`. Neither is empty, but `b..c` may be.
+pub data Move { a: Size, b: Size, c: Size, d: Size } where a < b <= c < d
+
+// What a move adds to the score. `capped_minutes` counts each job's minutes late up to a cap.
+pub data Change { score: Score, capped_minutes: Int }
+
+pub type Window {
+  pub readonly tasks: List<Task>,
+  // The changeover is the window's, and the lateness includes the tail's.
+  pub readonly score: Score,
+  before: State,
+  start: Int,
+  after: State?,
+  cap: Int,
+  changeovers: List<Int> = [],  // One before each job, and one before the tail.
+  lateness: List<Int> = [],
+  tail: Tail,
+  tail_start: Int = 0,
+}
+
+// The jobs after the window, which a move only makes earlier or later all together. `offsets` has
+// each one's lateness if the first started at time 0, sorted, and `sums` their running totals.
+type Tail { offsets: List<Int>, sums: List<Int> }
+
+data Lateness { jobs: Int = 0, minutes: Int = 0, capped_minutes: Int = 0 }
+
+// `order` has to be allowed.
+pub fn Window.new(costs: Costs, order: [Task], from: Size, to: Size, cap: Int) -> Window {
+  var before = initial_state, start = 0
+  for task in order[..from] {
+    start += costs.allowed_changeover(before, task.state) + task.run_minutes
+    before = task.state
+  }
+
+  var window = Window {
+    tasks: order[from..to],
+    score: Score {},
+    before,
+    start,
+    after: order.get(to)?.state,
+    cap,
+    tail: Tail.new(costs, order[to..]),
+  }
+
+  window.refresh(costs)
+  window
+}
+
+fn Tail.new(costs: Costs, tasks: [Task]) -> Tail {
+  var offsets = List<Int>(), now = 0
+  for at, task in tasks {
+    if at > 0 {
+      now += costs.allowed_changeover(tasks[at - 1].state, task.state)
+    }
+
+    now += task.run_minutes
+    offsets.push(now - task.due)
+  }
+
+  offsets.sort_by_int(offset => offset)
+  var sums: List<Int> = [0]
+  for at, offset in offsets { sums.push(sums[at] + offset) }
+  Tail { offsets, sums }
+}
+
+fn Tail.lateness(self, start: Int, cap: Int) -> Lateness {
+  (jobs, minutes) = @late_after(start)
+  Lateness { jobs, minutes, capped_minutes: minutes - @late_after(start - cap).1 }
+}
+
+// Returns the late jobs and the minutes late, if the tail starts at this time.
+fn Tail.late_after(self, start: Int) -> (Int, Int) {
+  on_time = @offsets.partition_point(offset => start + offset <= 0)
+  jobs = @offsets.size - on_time
+  (jobs, jobs * start + @sums[@offsets.size] - @sums[on_time])
+}
+
+fn Window.refresh(edit self, costs: Costs) {
+  @changeovers.clear()
+  @lateness.clear()
+  var score = Score {}, state = @before, now = @start
+  for task in @tasks {
+    changeover = costs.allowed_changeover(state, task.state)
+    now += changeover + task.run_minutes
+    @changeovers.push(changeover)
+    @lateness.push(now - task.due)
+    score = score.with_job(changeover, now - task.due)
+    state = task.state
+  }
+
+  last = if @after is some(after) { costs.allowed_changeover(state, after) } else { 0 }
+  @changeovers.push(last)
+  @tail_start = now + last
+  (late_jobs, minutes_late) = @tail.late_after(@tail_start)
+  @score = score.plus(Score { late_jobs, minutes_late, changeover_minutes: last })
+}
+
+// `tasks` has to be an allowed order of the window's jobs.
+pub fn Window.restore(edit self, costs: Costs, tasks: [Task]) {
+  @tasks.copy_from(tasks)
+  @refresh(costs)
+}
+
+// The move has to be one that `shifts` allows.
+pub fn Window.apply(edit self, costs: Costs, move: Move) {
+  Move { a, b, c, d } = move
+  @tasks[a..d].rotate_left(c - a)
+  @tasks[a + d - c..d].rotate_left(b - a)
+  @refresh(costs)
+}
+
+// How many minutes later a move makes each part. The last is also the changeover that it adds.
+pub data Shifts { first: Int, middle: Int, second: Int, rest: Int }
+
+// Returns none if the move makes a forbidden transition.
+pub fn Window.shifts(self, costs: Costs, move: Move) -> Shifts? {
+  Move { a, b, c, d } = move
+  var state = if a == 0 { @before } else { @tasks[a - 1].state }
+  var now = @run_start(a) - @changeovers[a]
+  second = try @place(costs, c, d, edit state, edit now)
+  middle = if b < c { try @place(costs, b, c, edit state, edit now) } else { 0 }
+  first = try @place(costs, a, b, edit state, edit now)
+
+  rest = if d < @tasks.size {
+    try @place(costs, d, @tasks.size, edit state, edit now)
+  } else if @after is some(after) {
+    now + (try costs.changeover(state, after)) - @tail_start
+  } else {
+    now - @tail_start
+  }
+
+  Shifts { first, middle, second, rest }
+}
+
+// Runs the jobs in `from..to` next, and returns how much later than before they are.
+inline fn Window.place(
+  self,
+  costs: Costs,
+  from: Size,
+  to: Size,
+  edit state: State,
+  edit now: Int,
+) -> Int? {
+  shift = now + (try costs.changeover(state, @tasks[from].state)) - @run_start(from)
+  state = @tasks[to - 1].state
+  now = @run_end(to - 1) + shift
+  shift
+}
+
+fn Window.run_end(self, at: Size) -> Int { @lateness[at] + @tasks[at].due }
+fn Window.run_start(self, at: Size) -> Int { @run_end(at) - @tasks[at].run_minutes }
+
+pub fn Window.change(self, move: Move, shifts: Shifts) -> Change {
+  var added = Lateness {}
+  added.add_shift(@lateness[move.a..move.b], shifts.first, @cap)
+  added.add_shift(@lateness[move.b..move.c], shifts.middle, @cap)
+  added.add_shift(@lateness[move.c..move.d], shifts.second, @cap)
+  if shifts.rest != 0 {
+    added.add_shift(@lateness[move.d..], shifts.rest, @cap)
+    was = @tail.lateness(@tail_start, @cap)
+    becomes = @tail.lateness(@tail_start + shifts.rest, @cap)
+    added.jobs += becomes.jobs - was.jobs
+    added.minutes += becomes.minutes - was.minutes
+    added.capped_minutes += becomes.capped_minutes - was.capped_minutes
+  }
+
+  Change {
+    score: Score {
+      late_jobs: added.jobs,
+      minutes_late: added.minutes,
+      changeover_minutes: shifts.rest,
+    },
+    capped_minutes: added.capped_minutes,
+  }
+}
+
+// Most of the search's time is spent here. The wrapping operators let the loop be vectorized, and
+// nothing wraps, since `Costs.new` refuses a problem whose sums might.
+simd fn Lateness.add_shift(edit self, lateness: [Int], shift: Int, cap: Int) {
+  var jobs = 0, minutes = 0, capped = 0
+  for value in lateness {
+    was = max(value, 0)
+    becomes = max(value +% shift, 0)
+    jobs = jobs +% Int(becomes > 0) -% Int(was > 0)
+    minutes = minutes +% becomes -% was
+    capped = capped +% min(becomes, cap) -% min(was, cap)
+  }
+
+  @jobs += jobs
+  @minutes += minutes
+  @capped_minutes += capped
+}
