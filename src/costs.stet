@@ -130,3 +130,8 @@ pub fn Costs.allowed_score(self, order: [Task]) -> Score {
 pub inline fn Costs.allowed_changeover(self, from: State, to: State) -> Int {
   @changeover(from, to) else panic("this transition is known to be allowed")
 }
+
+// Both orders have to be allowed.
+pub fn Costs.keep_better(self, edit best: List<Task>, other: [Task]) {
+  if @allowed_score(other).is_better_than(@allowed_score(best)) { best = other }
+}

@@ -8,25 +8,42 @@ const lookahead = 512
 // Jobs with the same setup, which run one after another.
 data Batch { state: State, tasks: List<Task>, run_minutes: Int, due: Int }
 
-// Each draft cuts the jobs, in order of due date, into groups, and saves changeover within a group.
-// Small groups follow the due dates closely and large ones save more time, so all sizes are tried.
 // `route` is any route from the machine's starting resin.
 pub fn best_draft(costs: Costs, route: [Size]) -> List<Task> {
-  by_due = costs.tasks.sorted_by(task => task.due)
-  var best = repair.closest_allowed(costs, by_due, route), group_size = 1
+  var best = repair.closest_allowed(costs, costs.tasks.sorted_by(task => task.due), route)
+  each_draft(costs, costs.tasks, route, draft => {
+    costs.keep_better(edit best, draft)
+    costs.keep_better(edit best, with_late_jobs_last(costs, draft, route))
+  })
+
+  best
+}
+
+// The draft with the fewest minutes late, however many jobs share them. `tasks` are the problem's,
+// and may have other due dates.
+pub fn least_behind(costs: Costs, tasks: [Task], route: [Size]) -> List<Task> {
+  var best = List<Task>(), least = Int.max_value()
+  each_draft(costs, tasks, route, draft => {
+    minutes_late = costs.allowed_score(draft).minutes_late
+    if minutes_late < least { (best, least) = (draft, minutes_late) }
+  })
+
+  best
+}
+
+// Each draft cuts the jobs, in order of due date, into groups, and saves changeover within a group.
+// Small groups follow the due dates closely and large ones save more time, so all sizes are tried.
+fn each_draft(costs: Costs, tasks: [Task], route: [Size], visit: fn([Task])) {
+  by_due = tasks.sorted_by(task => task.due)
+  var group_size = 1
   loop {
     var draft = List<Task>()
     for group in by_due.chunks(group_size) {
       append_batches(costs, edit draft, group, (_, changeover) => changeover)
     }
 
-    allowed = repair.closest_allowed(costs, draft, route)
-    thinned = repair.closest_allowed(costs, with_late_jobs_last(costs, allowed), route)
-    for order in [allowed, thinned] {
-      if costs.allowed_score(order).is_better_than(costs.allowed_score(best)) { best = order }
-    }
-
-    if group_size >= by_due.size { return best }
+    visit(repair.closest_allowed(costs, draft, route))
+    if group_size >= by_due.size { return }
     group_size += 1 + group_size / 3
   }
 }
@@ -69,7 +86,7 @@ fn is_longer(a: Kept, b: Kept) -> Bool { a.run_minutes > b.run_minutes }
 // Moore and Hodgson's rule for the fewest late jobs: when a job would be late, give up on the
 // longest one so far, if that saves it. The jobs given up go last, with the batches that finish
 // jobs fastest first.
-fn with_late_jobs_last(costs: Costs, order: [Task]) -> List<Task> {
+pub fn with_late_jobs_last(costs: Costs, order: [Task], route: [Size]) -> List<Task> {
   var kept = Heap<Kept>(), deferred = List<Task>(), state = initial_state, now = 0
   for at, task in order {
     changeover = costs.changeover(state, task.state) else {
@@ -100,5 +117,5 @@ fn with_late_jobs_last(costs: Costs, order: [Task]) -> List<Task> {
     (changeover + batch.run_minutes) / batch.tasks.size
   })
 
-  result
+  repair.closest_allowed(costs, result, route)
 }

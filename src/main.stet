@@ -11,10 +11,11 @@ import ./sequencer
 // Orders one injection molding machine's jobs, and prints the timeline. Exits with 0 if every job
 // is on time, 1 if some are late, 2 for bad input, 3 if it has no order, and 4 if output was lost.
 data Options {
-  jobs: cli.File,     // CSV with id, mold, resin, run_minutes, due
+  jobs: cli.File,  // CSV with id, mold, resin, run_minutes, due
   machine: cli.File,  // CSV with start, mold, resin
-  molds: cli.File,    // CSV with from, to, minutes
-  purges: cli.File,   // CSV with from, to, via, load_minutes
+  molds: cli.File,  // CSV with from, to, minutes
+  purges: cli.File,  // CSV with from, to, via, load_minutes
+  effort: sequencer.Effort = sequencer.default_effort,  // how long to search, for over 16 jobs
 }
 
 Options is cli.Cli
@@ -49,7 +50,7 @@ fn read_problem(options: Options) -> Problem {
 
 fn run(options: Options) -> Exit {
   problem = read_problem(options)
-  plan = sequencer.plan(problem) catch e {
+  plan = sequencer.plan(problem, options.effort) catch e {
     fail match e {
       costs.BadInput(why) => Failure { exit: :bad_input, message: report.bad_input_text(why) }
       sequencer.NoOrder(why) => Failure { exit: :no_order, message: report.no_order_text(why) }

@@ -1,13 +1,26 @@
 // The library's entry point: orders one machine's jobs, and returns their timeline.
 import ./costs { BadInput, Costs, Task, initial_state }
-import ./drafts
 import ./exact
 import ./problem { Problem }
 import ./routes
+import ./search
 import ./timeline { Timeline }
 
 // The lookups that the search for a route may make, on top of what an easy case takes.
 const route_budget = 300_000_000
+
+// The moves that one round of improvement tries.
+const moves_per_job = 10_000
+const max_moves_per_round = 8_000_000
+
+// A shorter list's rounds are quick, so it gets several for each unit of effort.
+const min_moves_per_effort = 1_000_000
+
+// How long to search, for a list that's too long to solve exactly. With 0, it gets just a quick
+// draft, and the most would take days.
+pub type Effort = Int where 0 <= it <= 1_000_000
+
+pub const default_effort = 4
 
 // `is_optimal` says that no order is better. If it's false, one may be.
 pub data Plan { timeline: Timeline, is_optimal: Bool }
@@ -16,12 +29,12 @@ pub type NoOrder =
   | impossible(obstacle: routes.Obstacle?)  // Every order makes a forbidden transition.
   | gave_up                                 // No allowed order was found, but there may be one.
 
-pub fn plan(problem: Problem) -> Plan fails BadInput | NoOrder {
+pub fn plan(problem: Problem, effort: Effort = default_effort) -> Plan fails BadInput | NoOrder {
   claim if succeeds { timeline.is_faithful(problem, result.timeline) }
 
   costs = Costs.new(problem)
   is_optimal = costs.tasks.size <= exact.max_jobs
-  order = if is_optimal { best_order(costs) } else { good_order(costs) }
+  order = if is_optimal { best_order(costs) } else { good_order(costs, effort) }
   laid_out = timeline.lay_out(problem, order.map(task => task.job)) catch _ {
     panic("the search proposed an order that isn't allowed")
   }
@@ -33,7 +46,11 @@ fn best_order(costs: Costs) -> List<Task> {
   exact.best_order(costs) else fail NoOrder.impossible(routes.find_obstacle(costs))
 }
 
-fn good_order(costs: Costs) -> List<Task> { drafts.best_draft(costs, first_route(costs)) }
+fn good_order(costs: Costs, effort: Effort) -> List<Task> {
+  moves_per_round = min(moves_per_job * costs.tasks.size, max_moves_per_round)
+  rounds = effort * min_moves_per_effort.ceil_div(moves_per_round)
+  search.good_order(costs, first_route(costs), rounds, moves_per_round)
+}
 
 fn first_route(costs: Costs) -> List<Size> {
   var budget = route_budget + costs.resins.size.pow(3)

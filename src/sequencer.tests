@@ -58,6 +58,6 @@ test "a short list gets the best of all orders" (seed: Int, size: u8) {
 }
 
 test "a long list is planned, and isn't called optimal" {
-  planned = plan(resin_puzzle("abc".repeat(10), "sa ab bc"))
+  planned = plan(resin_puzzle("abc".repeat(10), "sa ab bc"), effort: 0)
   expect not planned.is_optimal and planned.totals() == (0, 0, 30)
 }

@@ -17,8 +17,8 @@ pub type Window {
   start: Int,
   after: State?,
   cap: Int,
-  changeovers: List<Int> = [],  // One before each job, and one before the tail.
-  lateness: List<Int> = [],
+  changeovers: List<Int> = [],            // One before each job, and one before the tail.
+  pub readonly lateness: List<Int> = [],  // Negative for a job that's early.
   tail: Tail,
   tail_start: Int = 0,
 }

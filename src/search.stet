@@ -1,0 +1,47 @@
+// Finds a good order for a list that's too long to solve exactly.
+import ./anneal { Annealer }
+import ./costs { Costs, Task }
+import ./drafts
+import ./problem { max_minutes }
+import ./rescue
+
+// The widths of annealing's windows, in jobs. Narrow ones concentrate on a short tight stretch.
+const wide = 200
+const narrow = 40
+
+// Looking at a place to rescue a job to is about this much quicker than trying a move.
+const places_per_move = 20
+
+// `route` is any route from the machine's starting resin. A further round never makes it worse.
+pub fn good_order(costs: Costs, route: [Size], rounds: Int, moves_per_round: Int) -> List<Task> {
+  require not costs.tasks.is_empty()
+
+  var best = drafts.best_draft(costs, route), annealer = Annealer.new(costs)
+
+  // Once a job has been given up on, others fill its place and it seldom gets back. So a second
+  // order gives up on none that has a chance, and takes over whenever it's better.
+  var hopeful = drafts.least_behind(costs, with_reachable_dues(costs), route)
+  for round in 0..rounds {
+    if costs.allowed_score(best).late_jobs > 0 {
+      width = if round % 2 == 0 { wide } else { narrow }
+      annealer.catch_up(costs, edit hopeful, moves_per_round / 2, width)
+      with_real_dues = hopeful.map(task => costs.tasks[task.job])
+      costs.keep_better(edit best, with_real_dues)
+      costs.keep_better(edit best, drafts.with_late_jobs_last(costs, with_real_dues, route))
+    }
+
+    annealer.sweep(costs, edit best, moves_per_round, wide)
+    rescue.pull_forward(costs, edit best, places_per_move * moves_per_round)
+  }
+
+  best
+}
+
+// Lifts the due date of each job that would be late even if it ran first.
+fn with_reachable_dues(costs: Costs) -> List<Task> {
+  costs.tasks.map(task => if task.due < task.run_minutes {
+    Task { ..task, due: max_minutes }
+  } else {
+    task
+  })
+}
