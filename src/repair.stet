@@ -5,7 +5,7 @@ import ./routes
 // How many lookups may be spent on finding new routes. With none left, the order keeps closer to
 // the last route found, and is still allowed.
 const base_budget = 1_000_000
-const budget_per_job = 1_000
+const budget_per_job = 5_000
 
 // A route from the machine's resin through all the jobs that are left. Always having one is what
 // keeps the order out of dead ends.
@@ -75,6 +75,7 @@ fn WayOut.reroute(edit self, costs: Costs, resin: Size) -> Bool {
 
   if stops <= @jobs_left[resin] and costs.allows(resin, @route[0]) { return true }
   if @budget <= 0 { return false }
+  if @rejoin(costs, resin) { return true }
 
   // One hard case mustn't spend it all.
   allowance = @budget / 8
@@ -83,5 +84,24 @@ fn WayOut.reroute(edit self, costs: Costs, resin: Size) -> Bool {
   @budget -= allowance - unspent
   :found(route) = outcome else return false
   @route = route
+  true
+}
+
+// Looks for bridges from `resin` back to the route. In a sparse table nearly every step leaves the
+// route, and finding a whole new one each time would soon spend the budget.
+fn WayOut.rejoin(edit self, costs: Costs, resin: Size) -> Bool {
+  var stops = List.filled(@jobs_left.size, 0), first = 0
+  for stop in @route { stops[stop] += 1 }
+
+  // The route's first stops aren't needed if it comes back to their resins.
+  while stops[@route[first]] > 1 {
+    stops[@route[first]] -= 1
+    first += 1
+  }
+
+  spare = List.filled_by(stops.size, other => @jobs_left[other] - stops[other])
+  if spare[resin] < 0 { return false }
+  bridges = routes.bridges(costs, resin, @route[first], spare, edit @budget) else return false
+  @route = bridges + @route[first..]
   true
 }

@@ -1,5 +1,5 @@
 import random
-import ./samples { any_route, random_problem, resin_puzzle }
+import ./samples { allow, any_route, job, random_problem, resin_puzzle, shop }
 
 // Returns none if no order is allowed.
 fn repaired(costs: Costs, draft: [Task]) -> List<Task>? {
@@ -31,4 +31,19 @@ test "any draft becomes an allowed order of the same jobs" (seed: Int, size: u8)
   order = repaired(costs, draft) else return
   expect costs.score(order) is not none
   expect order.sorted_by(task => task.job) == costs.tasks
+}
+
+test "a long draft in a sparse table is followed to its end" {
+  // Forty resins form a ring, which the draft goes around, but for one swapped pair.
+  var problem = shop(List.filled_by(4000, at => job("j{at}", "cup", "r{at % 40}")))
+  problem.setup.resin = "r0"
+  for at in 0..40 {
+    allow(edit problem, "r{at}", "r{(at + 1) % 40}", 10)
+    allow(edit problem, "r{(at + 1) % 40}", "r{at}", 10)
+  }
+
+  costs = Costs.new(problem)
+  var draft = copy costs.tasks
+  draft.swap(1, 2)
+  expect repaired(costs, draft) == costs.tasks
 }

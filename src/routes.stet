@@ -132,6 +132,38 @@ fn unreached(costs: Costs, from: Size, jobs_left: [Int], edit budget: Int) -> Li
   remaining
 }
 
+// Returns the fewest stops that lead from `from` to `to`, using only resins with `spare` jobs.
+pub fn bridges(costs: Costs, from: Size, to: Size, spare: [Int], edit budget: Int) -> List<Size>? {
+  var remaining = List<Size>()
+  var reached: List<Size> = [from]
+  var came_from = List.filled(spare.size, from)
+  for resin, count in spare {
+    if count > 0 and resin != from { remaining.push(resin) }
+  }
+
+  var at = 0
+  while not costs.allows(try reached.get(at), to) {
+    resin = reached[at]
+    budget -= remaining.size
+    remaining.retain(next => {
+      if not costs.allows(resin, next) { return true }
+      came_from[next] = resin
+      reached.push(next)
+      false
+    })
+
+    at += 1
+  }
+
+  var stops = List<Size>(), stop = reached[at]
+  while stop != from {
+    stops.push(stop)
+    stop = came_from[stop]
+  }
+
+  stops.reversed()
+}
+
 // An obstacle shows that there's no route, but there may be no route without one.
 pub fn find_obstacle(costs: Costs) -> Obstacle? {
   counts = jobs_per_resin(costs)

@@ -57,3 +57,11 @@ test "a route is found just when some order is allowed" (seed: Int, size: u8) {
     expect min(count, 1) <= route.count(stop => stop == resin) <= count
   }
 }
+
+test "bridges take the shortest way that has spare jobs" {
+  costs = Costs.new(resin_puzzle("abcd", "sa ab bd sc cd"))  // These are resins 1 to 4.
+  var budget = 1000
+  expect bridges(costs, 0, 4, [0, 1, 1, 1, 0], edit budget) == [3]
+  expect bridges(costs, 0, 4, [0, 1, 1, 0, 0], edit budget) == [1, 2]
+  expect bridges(costs, 0, 4, [0, 1, 0, 0, 0], edit budget) is none
+}
