@@ -19,3 +19,19 @@
 5. Every late job is named, and no job that's on time is.
 6. A due date is never given up to save changeover time.
 7. I'm told that no order exists, or that an order is the best possible, only when that's true.
+
+## Other rules that a user would notice
+- A job that ends exactly when it's due is on time.
+- The machine runs without breaks, and the command's times have no time zone or clock changes.
+- Staying with a resin takes no purge, unless the table has a row from that resin to itself.
+- Rows of the purge table aren't chained. With only A to B and B to C listed, going from A to C takes
+  a job in B between them.
+- Keeping a mold takes no time, and the command refuses a row that says otherwise.
+- A machine with no mold or an empty barrel is given a name for that, such as `none`, which the
+  tables treat like any other.
+- Names are compared exactly, including case, once the spaces around them are dropped. A purge
+  material's name can't have `:` or `;` in the command's files.
+- A repeated job id, or a repeated row in either table, is refused.
+- Columns may come in any order or case, and extra ones are ignored.
+- The same input and effort always give the same plan, and more effort never gives a worse one.
+- The command refuses a plan that would run past the year 9999.
