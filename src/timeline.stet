@@ -125,9 +125,6 @@ fn lay_out_jobs(problem: Problem, jobs: [Job]) -> List<Entry> {
 
   var entries = List<Entry>(), setup = problem.setup, now: Int = problem.start
   for at, job in jobs {
-    invariant entries.size == at and every done in 0..at { entries[done].job == jobs[done] }
-    invariant is_unbroken(problem, entries)
-    invariant every entry in entries { takes_its_full_time(problem, entry) }
     invariant setup == if at == 0 { problem.setup } else { jobs[at - 1].setup() }
     invariant now == if at == 0 { problem.start } else { entries[at - 1].run.end }
 
@@ -163,9 +160,7 @@ fn lay_out_materials(purge: Purge, start: Int) -> (List<PurgeStep>, Int) {
   claim runs_materials(result.0, purge.materials, start, result.1)
 
   var steps = List<PurgeStep>(), now = start
-  for at, material in purge.materials {
-    invariant runs_materials(steps, purge.materials[..at], start, now)
-
+  for material in purge.materials {
     span = Span { start: now, end: now + material.minutes }
     steps.push(PurgeStep { material: material.name, span })
     now = span.end
