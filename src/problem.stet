@@ -37,8 +37,29 @@ pub fn Purge.total_minutes(self) -> Int {
   @materials.sum(material => material.minutes) + @load_minutes
 }
 
+pub spec fn MoldChange.covers(self, from: Str, to: Str) -> Bool {
+  (@from is none or @from == from) and (@to is none or @to == to)
+}
+
+// An exact row comes first, then `*,to`, then `from,*`, then `*,*`.
+pub spec fn MoldChange.rank(self) -> Int { 2 * Int(@to is not none) + Int(@from is not none) }
+
+// This ranks the table's rows and calls no lookup, so that a slip in one can't hide behind it.
+pub spec fn Problem.is_mold_change_time(self, from: Str, to: Str, minutes: Int) -> Bool {
+  if from == to { return minutes == 0 }
+  any row, listed in @mold_changes {
+    row.covers(from, to) and listed == minutes and every other, _ in @mold_changes {
+      if other.covers(from, to) { other.rank() <= row.rank() }
+    }
+  }
+}
+
 // Returns none if the table gives no time for the change.
 pub fn Problem.mold_change_minutes(self, from: Str, to: Str) -> Minutes? {
+  claim if result is some(minutes) { @is_mold_change_time(from, to, minutes) }
+  claim (result is none)
+    == (from != to and every row, _ in @mold_changes { not row.covers(from, to) })
+
   if from == to { 0 } else { @listed_mold_change(from, to) }
 }
 

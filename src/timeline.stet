@@ -56,8 +56,8 @@ spec fn purges_by_the_table(problem: Problem, entry: Entry) -> Bool {
 }
 
 spec fn takes_its_full_time(problem: Problem, entry: Entry) -> Bool {
-  problem.mold_change_minutes(entry.from.mold, entry.job.mold) is some(minutes)
-    and entry.mold_change.end == entry.mold_change.start + minutes
+  change = entry.mold_change
+  problem.is_mold_change_time(entry.from.mold, entry.job.mold, change.end - change.start)
     and purges_by_the_table(problem, entry)
     and entry.run.start == entry.resin_load.end
     and entry.run.end == entry.run.start + entry.job.run_minutes
