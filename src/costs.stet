@@ -1,6 +1,6 @@
 // A problem with its molds and resins numbered, so that a search can look up a changeover quickly.
-import ./problem { Minutes, Problem }
-import ./score { Score }
+import ./problem { Minutes, MoldChange, Problem }
+import ./score { Score, Totals }
 
 // A setup by its numbers.
 pub data State { mold: Size, resin: Size }
@@ -12,10 +12,12 @@ pub data Task { job: Size, state: State, run_minutes: Int, due: Int }
 
 pub type Costs {
   pub readonly tasks: List<Task>,
+  pub readonly molds: List<Text>,
   pub readonly resins: List<Text>,
   mold_table: MoldTable,
   purge_rows: List<List<Int?>>,
 }
+  claim every at, task in @tasks { task.job == at and task.state.resin < @resins.size }
 
 // The molds that no entry changes from all share a row. So thousands of molds with one usual change
 // time don't need a square table.
@@ -26,11 +28,69 @@ pub type BadInput =
   | no_mold_change_time(from: Text, to: Text)
   | too_long  // The minutes late of all the jobs together might not fit in an Int.
 
+// The purge's minutes, or none if the transition is forbidden.
+pub spec fn Costs.purge_minutes(self, from_resin: Int, to_resin: Int) -> Int? {
+  try (try @purge_rows.get(from_resin)).get(to_resin)
+}
+
+pub spec fn Costs.mold_minutes(self, from_mold: Int, to_mold: Int) -> Int? {
+  if from_mold == to_mold { 0 } else { @mold_table.listed(from_mold, to_mold) }
+}
+
+spec fn MoldTable.listed(self, from: Int, to: Int) -> Int? {
+  try (try (try @rows.get(try @row_of_mold.get(from))).get(to))
+}
+
+// The tasks are the problem's jobs, and each changeover between them is the problem's.
+pub spec fn Costs.describes(self, problem: Problem) -> Bool {
+  @tasks.size == problem.jobs.size
+    and problem.jobs.all_distinct(job => job.id)
+    and @stands_for(initial_state, problem.setup.mold, problem.setup.resin)
+    and every at, job in problem.jobs {
+      @stands_for(@tasks[at].state, job.mold, job.resin)
+        and @tasks[at].run_minutes == job.run_minutes
+        and @tasks[at].due == job.due - problem.start
+    }
+    and every from, from_name in @resins {
+      every to, to_name in @resins {
+        @purge_minutes(from, to) == problem.purge_minutes(from_name, to_name)
+      }
+    }
+    and every from, from_name in @molds {
+      every task in @tasks {
+        task.state.mold < @molds.size
+          and @mold_minutes(from, task.state.mold) is some(minutes)
+          and problem.mold_change_minutes(from_name, @molds[task.state.mold]) == minutes
+      }
+    }
+}
+
+pub spec fn Costs.stands_for(self, state: State, mold: Str, resin: Str) -> Bool {
+  state.mold < @molds.size
+    and state.resin < @resins.size
+    and @molds[state.mold] == mold
+    and @resins[state.resin] == resin
+}
+
 pub fn Costs.new(problem: Problem) -> Costs {
+  claim if succeeds { result.describes(problem) }
+
   var ids = Set<Text>(), molds = Map<Text, Size>(), resins = Map<Text, Size>(), tasks = List<Task>()
   molds[problem.setup.mold] = initial_state.mold
   resins[problem.setup.resin] = initial_state.resin
   for at, job in problem.jobs {
+    invariant is_numbering(molds) and is_numbering(resins)
+    invariant molds.get(problem.setup.mold) == 0 and resins.get(problem.setup.resin) == 0
+    invariant every done in 0..at { ids.has(problem.jobs[done].id) }
+    invariant problem.jobs[..at].all_distinct(earlier => earlier.id)
+    invariant tasks.size == at and every done, task in tasks {
+      task.job == done
+        and molds.get(problem.jobs[done].mold) == task.state.mold
+        and resins.get(problem.jobs[done].resin) == task.state.resin
+        and task.run_minutes == problem.jobs[done].run_minutes
+        and task.due == problem.jobs[done].due - problem.start
+    }
+
     if ids.has(job.id) { fail BadInput.duplicate_job(job.id) }
     ids.add(job.id)
     state = State { mold: number(edit molds, job.mold), resin: number(edit resins, job.resin) }
@@ -42,13 +102,23 @@ pub fn Costs.new(problem: Problem) -> Costs {
   names = resins.keys()
   Costs {
     tasks,
+    molds: molds.keys(),
     resins: names,
     mold_table: mold_table(problem, molds.keys()),
     purge_rows: names.map(from => names.map(to => problem.purge(from, to)?.total_minutes())),
   }
 }
 
+// Each name's number is its position.
+spec fn is_numbering(numbers: Map<Text, Size>) -> Bool {
+  every at, entry in numbers.entry_list() { entry.value == at }
+}
+
 fn number(edit numbers: Map<Text, Size>, name: Str) -> Size {
+  claim if is_numbering(old numbers) { is_numbering(numbers) }
+  claim numbers.get(name) == result
+  claim every other, kept in old numbers { numbers.get(other) == kept }
+
   next = numbers.size
   numbers.get_or_insert(name, next)
 }
@@ -67,6 +137,24 @@ fn sums_fit(problem: Problem) -> Bool {
 
 // Fails unless there's a time for every change that some order would need.
 fn mold_table(problem: Problem, molds: [Text]) -> MoldTable {
+  claim if succeeds {
+    every from in 0..molds.size {
+      every to in 0..molds.size {
+        result.listed(from, to) == problem.listed_mold_change(molds[from], molds[to])
+      }
+    }
+  }
+
+  claim if succeeds {
+    every from in 0..molds.size {
+      every to in 0..molds.size {
+        if to != from and (to > 0 or problem.jobs.any(job => job.mold == problem.setup.mold)) {
+          result.listed(from, to) is not none
+        }
+      }
+    }
+  }
+
   named = Set.of(problem.mold_changes.filter_map((change, _) => change.from))
   is_first_mold_used = problem.jobs.any(job => job.mold == problem.setup.mold)
   targets = List.filled_by(molds.size, at => at).filter(at => at > 0 or is_first_mold_used)
@@ -74,6 +162,31 @@ fn mold_table(problem: Problem, molds: [Text]) -> MoldTable {
   var table = MoldTable { row_of_mold: [], rows: [] }, shared_row: Size? = none
   var gaps_of_row = List<List<Int>>()
   for mold, from in molds {
+    invariant table.row_of_mold.size == mold and gaps_of_row.size == table.rows.size
+    invariant every row, times in table.rows {
+      times.size == molds.size and every to in targets {
+        if times[to] is none { gaps_of_row[row].has(to) }
+      }
+    }
+
+    invariant every done, row in table.row_of_mold {
+      row < table.rows.size and every to in 0..molds.size {
+        table.rows[row][to] == problem.listed_mold_change(molds[done], molds[to])
+      }
+    }
+
+    invariant every done, row in table.row_of_mold {
+      every to in targets { to == done or table.rows[row][to] is not none }
+    }
+
+    invariant if shared_row is some(row) {
+      row < table.rows.size and every to in 0..molds.size {
+        table.rows[row][to]
+          == (problem.mold_changes.get(MoldChange { from: none, to: molds[to] })
+            else problem.mold_changes.get(MoldChange { from: none, to: none }))
+      }
+    }
+
     row = if not named.has(from) and shared_row is some(existing) {
       existing
     } else {
@@ -97,12 +210,59 @@ fn mold_table(problem: Problem, molds: [Text]) -> MoldTable {
   table
 }
 
+pub spec fn Costs.can_follow(self, from_resin: Int, to_resin: Int) -> Bool {
+  opaque
+  @purge_minutes(from_resin, to_resin) is not none
+}
+
+// The minutes between two jobs, if the second can follow the first.
+pub spec fn Costs.gap(self, from: State, to: State) -> Int {
+  opaque
+  (@mold_minutes(from.mold, to.mold) else 0) + (@purge_minutes(from.resin, to.resin) else 0)
+}
+
+pub spec fn state_after(order: [Task], from: State) -> State {
+  if order.size == 0 { from } else { order[order.size - 1].state }
+}
+
+// No transition is forbidden, if the machine starts in the state `from`.
+pub spec fn Costs.can_run(self, order: [Task], from: State) -> Bool {
+  every at in 0..order.size {
+    @can_follow(if at == 0 { from.resin } else { order[at - 1].state.resin }, order[at].state.resin)
+  }
+}
+
+pub spec fn Costs.is_allowed(self, order: [Task]) -> Bool { @can_run(order, initial_state) }
+
+// The order has every job once, and no forbidden transition.
+pub spec fn Costs.is_solution(self, order: [Task]) -> Bool {
+  is_permutation(order, @tasks) and @is_allowed(order)
+}
+
+pub spec fn Costs.end_of(self, order: [Task]) -> Int {
+  last = order.last() else return 0
+  before = order[..order.size - 1]
+  @end_of(before) + @gap(state_after(before, initial_state), last.state) + last.run_minutes
+}
+
+pub spec fn Costs.totals(self, order: [Task]) -> Totals {
+  last = order.last() else return Totals {}
+  before = order[..order.size - 1]
+  gap = @gap(state_after(before, initial_state), last.state)
+  @totals(before).with_job(gap, @end_of(order) - last.due)
+}
+
 pub fn Costs.allows(self, from_resin: Size, to_resin: Size) -> Bool {
+  claim result == @can_follow(from_resin, to_resin)
+
   @purge_rows[from_resin][to_resin] is not none
 }
 
 // Returns the minutes for the mold change and the purge together, or none if that's forbidden.
 pub inline fn Costs.changeover(self, from: State, to: State) -> Int? {
+  claim (result is not none) == @can_follow(from.resin, to.resin)
+  claim if result is some(minutes) { minutes == @gap(from, to) }
+
   purge = try @purge_rows[from.resin][to.resin]
   if from.mold == to.mold { return purge }
   mold_change = @mold_table.rows[@mold_table.row_of_mold[from.mold]][to.mold]
@@ -112,8 +272,14 @@ pub inline fn Costs.changeover(self, from: State, to: State) -> Int? {
 
 // Returns none if the order has a forbidden transition.
 pub fn Costs.score(self, order: [Task]) -> Score? {
+  claim (result is not none) == @is_allowed(order)
+  claim if result is some(score) { score.totals() == @totals(order) }
+
   var score = Score {}, state = initial_state, now = 0
-  for task in order {
+  for at, task in order {
+    invariant @is_allowed(order[..at]) and state == state_after(order[..at], initial_state)
+    invariant now == @end_of(order[..at]) and score.totals() == @totals(order[..at])
+
     changeover = try @changeover(state, task.state)
     now += changeover + task.run_minutes
     score = score.with_job(changeover, now - task.due)

@@ -72,6 +72,17 @@ pub fn Problem.listed_mold_change(self, from: Str, to: Str) -> Minutes? {
     else @mold_changes.get(MoldChange { from: none, to: none })
 }
 
+// Returns none if the transition is forbidden.
+pub spec fn Problem.purge_minutes(self, from: Str, to: Str) -> Int? {
+  if @purges.get(Transition { from, to }) is some(purge) {
+    purge.materials.sum(material => material.minutes) + purge.load_minutes
+  } else if from == to {
+    0
+  } else {
+    none
+  }
+}
+
 // Returns none if the transition is forbidden. Staying with a resin is always allowed, and takes
 // no purge unless the table lists one.
 pub fn Problem.purge(self, from: Str, to: Str) -> Purge? {

@@ -1,4 +1,5 @@
 // The library's entry point: orders one machine's jobs, and returns their timeline.
+import ./agreement
 import ./costs { BadInput, Costs, Task, initial_state }
 import ./exact
 import ./problem { Problem }
@@ -35,11 +36,25 @@ pub fn plan(problem: Problem, effort: Effort = default_effort) -> Plan fails Bad
   costs = Costs.new(problem)
   is_optimal = costs.tasks.size <= exact.max_jobs
   order = if is_optimal { best_order(costs) } else { good_order(costs, effort) }
+  Plan { timeline: timeline_of(problem, costs, order), is_optimal }
+}
+
+fn timeline_of(problem: Problem, costs: Costs, order: [Task]) -> Timeline {
+  proved require costs.describes(problem)
+  claim timeline.is_faithful(problem, result)
+
+  // The score that the search compared is the timeline's.
+  claim if is_permutation(order, costs.tasks) { result.totals() == costs.totals(order) }
+
   laid_out = timeline.lay_out(problem, order.map(task => task.job)) catch _ {
     panic("the search proposed an order that isn't allowed")
   }
 
-  Plan { timeline: laid_out, is_optimal }
+  proof if is_permutation(order, costs.tasks) {
+    agreement.scores_agree(problem, costs, laid_out, order)
+  }
+
+  laid_out
 }
 
 fn best_order(costs: Costs) -> List<Task> {

@@ -1,6 +1,7 @@
 // Turns an order of jobs into a timeline. Every result goes through here, so the rules about purges
 // and times hold whatever the search proposes.
 import ./problem { Job, Problem, Purge, PurgeMaterial, Setup, Transition }
+import ./score { Totals }
 
 pub data Span { start: Int, end: Int }
 pub data PurgeStep { material: Text, span: Span }
@@ -27,7 +28,7 @@ pub type BadOrder =
 pub fn Span.minutes(self) -> Int { @end - @start }
 
 // The steps are exactly these materials, back to back from `start` to `end`.
-spec fn runs_materials(
+pub spec fn runs_materials(
   steps: [PurgeStep],
   materials: [PurgeMaterial],
   start: Int,
@@ -55,7 +56,7 @@ spec fn purges_by_the_table(problem: Problem, entry: Entry) -> Bool {
   }
 }
 
-spec fn takes_its_full_time(problem: Problem, entry: Entry) -> Bool {
+pub spec fn takes_its_full_time(problem: Problem, entry: Entry) -> Bool {
   change = entry.mold_change
   problem.is_mold_change_time(entry.from.mold, entry.job.mold, change.end - change.start)
     and purges_by_the_table(problem, entry)
@@ -64,7 +65,7 @@ spec fn takes_its_full_time(problem: Problem, entry: Entry) -> Bool {
 }
 
 // Each entry begins when, and with the setup that, the one before it ended.
-spec fn is_unbroken(problem: Problem, entries: [Entry]) -> Bool {
+pub spec fn is_unbroken(problem: Problem, entries: [Entry]) -> Bool {
   every at in 0..entries.size {
     if at == 0 {
       entries[at].from == problem.setup and entries[at].mold_change.start == problem.start
@@ -94,9 +95,21 @@ pub spec fn is_faithful(problem: Problem, timeline: Timeline) -> Bool {
       == timeline.entries.sum(entry => entry.run.start - entry.mold_change.start)
 }
 
+// What a user compares two timelines by.
+pub spec fn Timeline.totals(self) -> Totals {
+  Totals {
+    late_jobs: @late_jobs.size,
+    minutes_late: @late_jobs.sum(late => late.minutes_late),
+    changeover_minutes: @changeover_minutes,
+  }
+}
+
 // `order` lists positions in `problem.jobs`.
 pub fn lay_out(problem: Problem, order: [Int]) -> Timeline {
   claim if succeeds { is_faithful(problem, result) }
+  claim if succeeds {
+    result.entries.map(entry => entry.job) == order.map(at => problem.jobs[at])
+  }
 
   entries = lay_out_jobs(problem, jobs_in_order(problem.jobs, order))
   late_jobs = entries
@@ -107,7 +120,9 @@ pub fn lay_out(problem: Problem, order: [Int]) -> Timeline {
 }
 
 fn jobs_in_order(jobs: [Job], order: [Int]) -> List<Job> {
-  claim if succeeds { is_permutation(result, jobs) }
+  claim if succeeds {
+    is_permutation(result, jobs) and result == order.map(at => jobs[at])
+  }
 
   positions = List.filled_by(jobs.size, at => at)
   if order.sorted() != positions { fail BadOrder.not_each_job_once }

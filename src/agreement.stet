@@ -1,0 +1,118 @@
+// Proves that the search, which works on numbered tasks, sees what the user sees in a timeline.
+import ./costs { Costs, State, Task, initial_state, state_after }
+import ./problem { Problem, PurgeMaterial, Transition }
+import ./score { Totals }
+import ./timeline {
+  Entry, PurgeStep, Timeline, is_faithful, is_unbroken, runs_materials, takes_its_full_time,
+}
+
+// The entries run these tasks' jobs, in this order.
+pub spec fn shows(problem: Problem, costs: Costs, entries: [Entry], order: [Task]) -> Bool {
+  entries.size == order.size and every at, task in order {
+    task.job < costs.tasks.size
+      and task.job < problem.jobs.size
+      and task == costs.tasks[task.job]
+      and entries[at].job == problem.jobs[task.job]
+  }
+}
+
+// The score that the search compares is the timeline's.
+pub proof fn scores_agree(problem: Problem, costs: Costs, timeline: Timeline, order: [Task]) {
+  require costs.describes(problem), is_faithful(problem, timeline)
+  require shows(problem, costs, timeline.entries, order)
+  claim costs.is_allowed(order) and costs.totals(order) == timeline.totals()
+
+  entries = timeline.entries
+  prove has_same_times(problem, costs, entries, order) by {
+    times_agree(problem, costs, entries, order)
+  }
+
+  totals_agree(problem.start, costs, entries, order)
+  late = entries.filter(entry => entry.run.end > entry.job.due)
+  prove timeline.late_jobs.map(job => job.minutes_late)
+    == late.map(entry => entry.run.end - entry.job.due)
+  prove timeline.late_jobs.sum(job => job.minutes_late)
+    == late.sum(entry => entry.run.end - entry.job.due)
+}
+
+spec fn state_before(order: [Task], at: Int) -> State {
+  if 0 < at <= order.size { order[at - 1].state } else { initial_state }
+}
+
+spec fn has_times(start: Int, costs: Costs, entries: [Entry], order: [Task]) -> Bool {
+  entries.size == order.size and every at, entry in entries {
+    entry.mold_change.start == if at == 0 { start } else { entries[at - 1].run.end }
+      and entry.run.start
+        == entry.mold_change.start + costs.gap(state_before(order, at), order[at].state)
+      and entry.run.end == entry.run.start + order[at].run_minutes
+      and entry.job.due == start + order[at].due
+  }
+}
+
+spec fn has_same_times(problem: Problem, costs: Costs, entries: [Entry], order: [Task]) -> Bool {
+  costs.is_allowed(order) and has_times(problem.start, costs, entries, order)
+}
+
+proof fn times_agree(problem: Problem, costs: Costs, entries: [Entry], order: [Task]) {
+  require costs.describes(problem), is_unbroken(problem, entries)
+  require every entry in entries { takes_its_full_time(problem, entry) }
+  require shows(problem, costs, entries, order)
+  claim has_same_times(problem, costs, entries, order)
+
+  prove every at, entry in entries {
+    costs.can_follow(state_before(order, at).resin, order[at].state.resin)
+      and entry.run.start
+        == entry.mold_change.start + costs.gap(state_before(order, at), order[at].state)
+  } by {
+    prove costs.stands_for(state_before(order, at), entry.from.mold, entry.from.resin)
+    changeover_agrees(problem, costs, entry, state_before(order, at), order[at].job)
+  }
+}
+
+proof fn changeover_agrees(problem: Problem, costs: Costs, entry: Entry, from: State, job: Int) {
+  require costs.describes(problem), takes_its_full_time(problem, entry)
+  require 0 <= job < problem.jobs.size, entry.job == problem.jobs[job]
+  require costs.stands_for(from, entry.from.mold, entry.from.resin)
+  claim costs.can_follow(from.resin, costs.tasks[job].state.resin)
+  claim entry.run.start == entry.mold_change.start + costs.gap(from, costs.tasks[job].state)
+
+  to = costs.tasks[job].state
+  prove costs.stands_for(to, entry.job.mold, entry.job.resin)
+  prove costs.mold_minutes(from.mold, to.mold) == entry.mold_change.end - entry.mold_change.start
+  if problem.purges.get(Transition { from: entry.from.resin, to: entry.job.resin }) is some(purge) {
+    materials_add_up(
+      entry.purge_steps, purge.materials, entry.mold_change.end, entry.resin_load.start,
+    )
+  }
+
+  prove problem.purge_minutes(entry.from.resin, entry.job.resin)
+    == entry.run.start - entry.mold_change.end
+  prove costs.purge_minutes(from.resin, to.resin) == entry.run.start - entry.mold_change.end
+}
+
+proof fn materials_add_up(steps: [PurgeStep], materials: [PurgeMaterial], start: Int, end: Int) {
+  require runs_materials(steps, materials, start, end)
+  claim end == start + materials.sum(material => material.minutes)
+
+  if steps.size > 0 {
+    last = steps.size - 1
+    materials_add_up(steps[..last], materials[..last], start, steps[last].span.start)
+  }
+}
+
+proof fn totals_agree(start: Int, costs: Costs, entries: [Entry], order: [Task]) {
+  require has_times(start, costs, entries, order)
+  claim start + costs.end_of(order) == (entries.last()?.run.end else start)
+  claim costs.totals(order) == Totals {
+    late_jobs: entries.filter(entry => entry.run.end > entry.job.due).size,
+    minutes_late: entries
+      .filter(entry => entry.run.end > entry.job.due)
+      .sum(entry => entry.run.end - entry.job.due),
+    changeover_minutes: entries.sum(entry => entry.run.start - entry.mold_change.start),
+  }
+
+  if order.size > 0 {
+    last = order.size - 1
+    totals_agree(start, costs, entries[..last], order[..last])
+  }
+}
