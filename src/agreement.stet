@@ -1,6 +1,6 @@
 // Proves that the search, which works on numbered tasks, sees what the user sees in a timeline.
 import ./costs { Costs, State, Task, initial_state, state_after }
-import ./problem { Problem, PurgeMaterial, Transition }
+import ./problem { Job, Problem, PurgeMaterial, Transition }
 import ./score { Totals }
 import ./timeline {
   Entry, PurgeStep, Timeline, is_faithful, is_unbroken, runs_materials, takes_its_full_time,
@@ -33,6 +33,31 @@ pub proof fn scores_agree(problem: Problem, costs: Costs, timeline: Timeline, or
     == late.map(entry => entry.run.end - entry.job.due)
   prove timeline.late_jobs.sum(job => job.minutes_late)
     == late.sum(entry => entry.run.end - entry.job.due)
+}
+
+spec fn task_of(problem: Problem, costs: Costs, job: Job) -> Task {
+  costs.tasks.get(problem.jobs.find_where(listed => listed.id == job.id) else 0)
+    else Task { job: 0, state: initial_state, run_minutes: 0, due: 0 }
+}
+
+pub spec fn order_of(problem: Problem, costs: Costs, timeline: Timeline) -> [Task] {
+  timeline.entries.map(entry => entry.job).map(job => task_of(problem, costs, job))
+}
+
+// Every timeline that keeps the rules is one that the search could propose, with the same score.
+pub proof fn is_searchable(problem: Problem, costs: Costs, timeline: Timeline) {
+  require costs.describes(problem), is_faithful(problem, timeline)
+  claim costs.is_solution(order_of(problem, costs, timeline))
+  claim costs.totals(order_of(problem, costs, timeline)) == timeline.totals()
+
+  jobs = timeline.entries.map(entry => entry.job)
+  order = order_of(problem, costs, timeline)
+  prove every at, job in problem.jobs { task_of(problem, costs, job) == costs.tasks[at] }
+  prove identical(problem.jobs.map(job => task_of(problem, costs, job)), costs.tasks)
+  permutation_map(jobs, problem.jobs, job => task_of(problem, costs, job))
+  prove every job in jobs { problem.jobs.has(job) }
+  prove shows(problem, costs, timeline.entries, order)
+  scores_agree(problem, costs, timeline, order)
 }
 
 spec fn state_before(order: [Task], at: Int) -> State {

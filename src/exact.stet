@@ -1,60 +1,113 @@
 // Finds the best order of a short list, by dynamic programming over the sets of finished jobs.
-import ./costs { Costs, Task, initial_state }
-import ./score { Score }
+part proofs/exact
+
+import ./costs { Costs, State, Task, initial_state, state_after }
+import ./score { Score, Totals }
 
 // Time and memory more than double with each further job.
 pub const max_jobs = 16
 
-// One way to run a set of jobs that ends with a given job. `before` is the same without that job.
-data Prefix { score: Score, end: Int, before: Link? }
-data Link { last: Size, rank: Size }
+// One way to run a set of jobs. Their order is `jobs[..size]`, and they leave the machine in
+// `state`.
+data Prefix { score: Score, end: Int, state: State, jobs: [u8; max_jobs], size: u8 }
 
 // Returns none if every order makes a forbidden transition.
 pub fn best_order(costs: Costs) -> List<Task>? {
   require costs.tasks.size <= max_jobs
-
-  tasks = costs.tasks
-  count = tasks.size
-  if count == 0 { return [] }
-
-  // The prefixes worth keeping for a set of jobs and its last job are at `done * count + last`.
-  var fronts = List.filled(count << count, List<Prefix>())
-  for first, task in tasks {
-    changeover = costs.changeover(initial_state, task.state) else continue
-    empty = Prefix { score: Score {}, end: 0, before: none }
-    fronts[(1 << first) * count + first].push(empty.extended(changeover, task, none))
-  }
-
-  all = (1 << count) - 1
-  for done in 1..all {
-    for last in 0..count {
-      front = copy fronts[done * count + last]
-      if front.is_empty() { continue }
-      for next, task in tasks {
-        if (done & (1 << next)) != 0 { continue }
-        changeover = costs.changeover(tasks[last].state, task.state) else continue
-        edit longer = fronts[(done | (1 << next)) * count + next]
-        for rank, prefix in front {
-          offer(edit longer, prefix.extended(changeover, task, Link { last, rank }))
-        }
-      }
+  claim if result is some(order) { costs.is_solution(order) }
+  claim every other: List<Task> {
+    if costs.is_solution(other) {
+      result is some(order) and not costs.totals(other).beats(costs.totals(order))
     }
   }
 
-  var order = List<Task>(), done = all, link = best_of(fronts[all * count..])
-  if link is none { return none }
-  while link is some(step) {
-    order.push(tasks[step.last])
-    link = fronts[done * count + step.last][step.rank].before
-    done ^= 1 << step.last
+  // A set of jobs is a number with a bit for each, and `kept` has the prefixes worth keeping for
+  // it.
+  empty = Prefix { score: Score {}, end: 0, state: initial_state, jobs: [0; max_jobs], size: 0 }
+  var kept: List<List<Prefix>> = [[empty]]
+  all = (1 << costs.tasks.size) - 1
+  proof empty_is_kept(costs, kept)
+  for done in 1..all + 1 {
+    invariant kept.size == done and is_filled(costs, kept)
+
+    prefixes = prefixes_of(costs, kept, done)
+    proof stays_filled(costs, kept, prefixes)
+    kept.push(prefixes)
   }
 
-  order.reversed()
+  prove every other: List<Task> {
+    if costs.is_solution(other) {
+      any prefix in kept[all] { prefix.is_as_good_as(costs, other) }
+    }
+  } by {
+    all_jobs(costs, other)
+    if costs.is_solution(other) { nothing_better_is_lost(costs, kept, other, all) }
+  }
+
+  best = try best_of(kept[all])
+  order = best.jobs[..best.size].map(job => costs.tasks[job])
+  prove order == best.order(costs)
+  proof all_jobs(costs, order)
+  order
 }
 
-fn Prefix.extended(self, changeover: Int, task: Task, before: Link?) -> Prefix {
+fn has(set: Int, job: Int) -> Bool { 0 <= job < max_jobs and ((set >> job) & 1) == 1 }
+
+// `kept` has the prefixes of every set with a lower number, which includes all of this one's
+// subsets.
+fn prefixes_of(costs: Costs, kept: [List<Prefix>], done: Int) -> List<Prefix> {
+  proved require costs.tasks.size <= max_jobs and 0 < done < 1 << max_jobs and done == kept.size
+  proved require is_filled(costs, kept)
+  claim every prefix in result { prefix.is_true(costs, done) }
+  claim tries_each_last_job(costs, kept, done, result)
+
+  var prefixes = List<Prefix>()
+  for job, last in costs.tasks {
+    invariant every prefix in prefixes { prefix.is_true(costs, done) }
+    invariant every tried in 0..job {
+      if has(done, tried) {
+        extends_all(costs, kept[without(done, tried)], costs.tasks[tried], prefixes)
+      }
+    }
+
+    if not has(done, job) { continue }
+    prove every shorter in kept[without(done, job)] { shorter.is_true(costs, without(done, job)) }
+    prefixes.append(ending_with(costs, kept[done - (1 << job)], last, proof_only(done)))
+  }
+
+  prefixes
+}
+
+// Runs `last` after each of `shorter`, and keeps those that no other dominates.
+fn ending_with(costs: Costs, shorter: [Prefix], last: Task, done: ProofOnly<Int>) -> List<Prefix> {
+  proved require costs.tasks.size <= max_jobs and 0 <= done < 1 << max_jobs
+  proved require costs.tasks.has(last) and has(done, last.job)
+  proved require every prefix in shorter { prefix.is_true(costs, without(done, last.job)) }
+  claim every prefix in result { prefix.is_true(costs, done) }
+  claim extends_all(costs, shorter, last, result)
+
+  var front = List<Prefix>()
+  for at, prefix in shorter {
+    invariant every longer in front { longer.is_true(costs, done) and longer.state == last.state }
+    invariant extends_all(costs, shorter[..at], last, front)
+
+    changeover = costs.changeover(prefix.state, last.state) else continue
+    longer = prefix.extended(changeover, last)
+    proof extension_is_true(costs, prefix, longer, last, done)
+    spec before = front
+    offer(edit front, longer)
+    proof offer_loses_nothing(costs, shorter[..at + 1], last, before, longer, front)
+  }
+
+  front
+}
+
+fn Prefix.extended(self, changeover: Int, task: Task) -> Prefix {
+  var jobs = @jobs
+  jobs[@size] = u8(task.job)
   end = @end + changeover + task.run_minutes
-  Prefix { score: @score.with_job(changeover, end - task.due), end, before }
+  score = @score.with_job(changeover, end - task.due)
+  Prefix { score, end, state: task.state, jobs, size: @size + 1 }
 }
 
 // A prefix with a worse score may still win if it ends sooner, since it delays the rest less.
@@ -63,22 +116,27 @@ fn Prefix.dominates(self, other: Prefix) -> Bool {
 }
 
 fn offer(edit front: List<Prefix>, prefix: Prefix) {
+  claim every kept in front { kept == prefix or (old front).has(kept) }
+  claim any kept in front { kept.dominates(prefix) }
+  claim every earlier in old front {
+    any kept in front { kept.dominates(earlier) }
+  }
+
   if front.any(kept => kept.dominates(prefix)) { return }
   front.retain(kept => not prefix.dominates(kept))
   front.push(prefix)
 }
 
-fn best_of(fronts: [List<Prefix>]) -> Link? {
-  var best: Link? = none
-  for last, front in fronts {
-    for rank, prefix in front {
-      if best is some(link)
-          and not prefix.score.is_better_than(fronts[link.last][link.rank].score) {
-        continue
-      }
+fn best_of(prefixes: [Prefix]) -> Prefix? {
+  claim (result is none) == prefixes.is_empty()
+  claim if result is some(best) {
+    prefixes.has(best)
+      and every other in prefixes { not other.score.totals().beats(best.score.totals()) }
+  }
 
-      best = Link { last, rank }
-    }
+  var best = try prefixes.first()
+  for prefix in prefixes {
+    if prefix.score.is_better_than(best.score) { best = prefix }
   }
 
   best

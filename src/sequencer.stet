@@ -32,11 +32,48 @@ pub type NoOrder =
 
 pub fn plan(problem: Problem, effort: Effort = default_effort) -> Plan fails BadInput | NoOrder {
   claim if succeeds { timeline.is_faithful(problem, result.timeline) }
+  claim if succeeds { result.is_optimal == (problem.jobs.size <= 16) }
+  claim if succeeds and result.is_optimal { is_the_best(problem, result.timeline) }
+  claim if problem.jobs.size <= 16 and fails NoOrder(_) { has_no_timeline(problem) }
 
   costs = Costs.new(problem)
-  is_optimal = costs.tasks.size <= exact.max_jobs
-  order = if is_optimal { best_order(costs) } else { good_order(costs, effort) }
-  Plan { timeline: timeline_of(problem, costs, order), is_optimal }
+  if costs.tasks.size <= exact.max_jobs {
+    Plan { timeline: best_timeline(problem, costs), is_optimal: true }
+  } else {
+    Plan { timeline: timeline_of(problem, costs, good_order(costs, effort)), is_optimal: false }
+  }
+}
+
+// No timeline that keeps the rules has fewer late jobs, or as many and fewer minutes late, or the
+// same lateness and less changeover.
+pub spec fn is_the_best(problem: Problem, best: Timeline) -> Bool {
+  every other: Timeline {
+    if timeline.is_faithful(problem, other) { not other.totals().beats(best.totals()) }
+  }
+}
+
+pub spec fn has_no_timeline(problem: Problem) -> Bool {
+  every other: Timeline { not timeline.is_faithful(problem, other) }
+}
+
+fn best_timeline(problem: Problem, costs: Costs) -> Timeline {
+  proved require costs.describes(problem)
+  claim if succeeds {
+    timeline.is_faithful(problem, result) and is_the_best(problem, result)
+  }
+
+  claim if fails { has_no_timeline(problem) }
+
+  best = exact.best_order(costs)
+  prove every other: Timeline {
+    if timeline.is_faithful(problem, other) {
+      best is some(order) and not other.totals().beats(costs.totals(order))
+    }
+  } by {
+    agreement.is_searchable(problem, costs, other)
+  }
+
+  timeline_of(problem, costs, best else fail NoOrder.impossible(routes.find_obstacle(costs)))
 }
 
 fn timeline_of(problem: Problem, costs: Costs, order: [Task]) -> Timeline {
@@ -55,10 +92,6 @@ fn timeline_of(problem: Problem, costs: Costs, order: [Task]) -> Timeline {
   }
 
   laid_out
-}
-
-fn best_order(costs: Costs) -> List<Task> {
-  exact.best_order(costs) else fail NoOrder.impossible(routes.find_obstacle(costs))
 }
 
 fn good_order(costs: Costs, effort: Effort) -> List<Task> {
