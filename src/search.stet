@@ -4,6 +4,7 @@ import ./costs { Costs, Task }
 import ./drafts
 import ./problem { max_minutes }
 import ./rescue
+import ./settle
 
 // The widths of annealing's windows, in jobs. Narrow ones concentrate on a short tight stretch.
 const wide = 200
@@ -32,6 +33,7 @@ pub fn good_order(costs: Costs, route: [Size], rounds: Int, moves_per_round: Int
 
     annealer.sweep(costs, edit best, moves_per_round, wide)
     rescue.pull_forward(costs, edit best, places_per_move * moves_per_round)
+    if best.size <= settle.max_jobs { settle.settle(costs, edit best) }
   }
 
   best
