@@ -8,9 +8,14 @@ const lookahead = 512
 // Jobs with the same setup, which run one after another.
 data Batch { state: State, tasks: List<Task>, run_minutes: Int, due: Int }
 
+// Jobs that are due together stay as they were listed.
+pub fn by_due_date(tasks: [Task]) -> List<Task> { tasks.sorted_by(task => (task.due, task.job)) }
+
+// The candidates include the jobs as they're listed, so a user's own order is never made worse.
 // `route` is any route from the machine's starting resin.
 pub fn best_draft(costs: Costs, route: [Size]) -> List<Task> {
-  var best = repair.closest_allowed(costs, costs.tasks.sorted_by(task => task.due), route)
+  var best = repair.closest_allowed(costs, by_due_date(costs.tasks), route)
+  if costs.score(costs.tasks) is not none { costs.keep_better(edit best, costs.tasks) }
   each_draft(costs, costs.tasks, route, draft => {
     costs.keep_better(edit best, draft)
     costs.keep_better(edit best, with_late_jobs_last(costs, draft, route))
@@ -34,7 +39,7 @@ pub fn least_behind(costs: Costs, tasks: [Task], route: [Size]) -> List<Task> {
 // Each draft cuts the jobs, in order of due date, into groups, and saves changeover within a group.
 // Small groups follow the due dates closely and large ones save more time, so all sizes are tried.
 fn each_draft(costs: Costs, tasks: [Task], route: [Size], visit: fn([Task])) {
-  by_due = tasks.sorted_by(task => task.due)
+  by_due = by_due_date(tasks)
   var group_size = 1
   loop {
     var draft = List<Task>()

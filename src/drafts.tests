@@ -1,4 +1,6 @@
-import ./samples { any_route, job, random_problem, shop }
+import ./problem { Job }
+import ./samples { any_route, job, random_order, random_problem, shop }
+import ./timeline
 
 // Returns none if no order is allowed.
 fn draft_for(costs: Costs) -> List<Task>? { best_draft(costs, try any_route(costs)) }
@@ -24,4 +26,14 @@ test "a draft is an allowed order, and no worse than going by due date" (seed: I
   if costs.score(costs.tasks.sorted_by(task => task.due)) is some(plain) {
     expect not plain.is_better_than(score)
   }
+}
+
+test "a draft is no worse than the jobs as they're listed" (seed: Int, size: u8) {
+  // The jobs are listed in an allowed order, and each is due at the end of the shift it ends in.
+  var problem = random_problem(seed, size % 40)
+  order = random_order(Costs.new(problem), seed) else return
+  entries = timeline.lay_out(problem, order.map(task => task.job)).entries
+  problem.jobs = entries.map(entry => Job { ..entry.job, due: entry.run.end.ceil_div(480) * 480 })
+  costs = Costs.new(problem)
+  expect draft_for(costs).map(draft => costs.allowed_score(draft).late_jobs) == 0
 }

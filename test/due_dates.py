@@ -39,3 +39,10 @@ late_counts = [totals(order[:size], purges)[0] for size in range(len(order) + 1)
 assert late_counts[-1] <= 2, late_counts[-1]
 near_late = [at for at in range(400) if late_counts[min(at + 20, 400)] > late_counts[at]]
 check_moves(order, purges, near_late)
+
+# The same jobs are all on time if they're listed in an order that is, at any effort.
+jobs.sort(key=lambda job: int(job[0][1:]))
+assert totals(jobs, purges)[0] == 0
+for effort in 0, 1:
+    order = printed_order(run(jobs, purges, effort), jobs, purges)
+    assert totals(order, purges) <= totals(jobs, purges)
