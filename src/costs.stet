@@ -299,5 +299,7 @@ pub inline fn Costs.allowed_changeover(self, from: State, to: State) -> Int {
 
 // Both orders have to be allowed.
 pub fn Costs.keep_better(self, edit best: List<Task>, other: [Task]) {
+  claim best == if @totals(other).beats(@totals(old best)) { other } else { old best }
+
   if @allowed_score(other).is_better_than(@allowed_score(best)) { best = other }
 }

@@ -11,12 +11,24 @@ data Batch { state: State, tasks: List<Task>, run_minutes: Int, due: Int }
 // Jobs that are due together stay as they were listed.
 pub fn by_due_date(tasks: [Task]) -> List<Task> { tasks.sorted_by(task => (task.due, task.job)) }
 
+// Neither the jobs as they're listed nor by due date is a better order, where those are allowed.
+pub spec fn matches_plain_orders(costs: Costs, order: [Task]) -> Bool {
+  every plain in [costs.tasks, by_due_date(costs.tasks)] {
+    if costs.is_allowed(plain) { not costs.totals(plain).beats(costs.totals(order)) }
+  }
+}
+
 // The candidates include the jobs as they're listed, so a user's own order is never made worse.
 // `route` is any route from the machine's starting resin.
 pub fn best_draft(costs: Costs, route: [Size]) -> List<Task> {
+  claim costs.is_solution(result)
+  claim matches_plain_orders(costs, result)
+
   var best = repair.closest_allowed(costs, by_due_date(costs.tasks), route)
   if costs.score(costs.tasks) is not none { costs.keep_better(edit best, costs.tasks) }
   each_draft(costs, costs.tasks, route, draft => {
+    invariant costs.is_solution(best) and matches_plain_orders(costs, best)
+
     costs.keep_better(edit best, draft)
     costs.keep_better(edit best, with_late_jobs_last(costs, draft, route))
   })
@@ -27,8 +39,13 @@ pub fn best_draft(costs: Costs, route: [Size]) -> List<Task> {
 // The draft with the fewest minutes late, however many jobs share them. `tasks` are the problem's,
 // and may have other due dates.
 pub fn least_behind(costs: Costs, tasks: [Task], route: [Size]) -> List<Task> {
-  var best = List<Task>(), least = Int.max_value()
+  claim is_permutation(result, tasks) and costs.is_allowed(result)
+
+  var best = repair.closest_allowed(costs, by_due_date(tasks), route)
+  var least = costs.allowed_score(best).minutes_late
   each_draft(costs, tasks, route, draft => {
+    invariant is_permutation(best, tasks) and costs.is_allowed(best)
+
     minutes_late = costs.allowed_score(draft).minutes_late
     if minutes_late < least { (best, least) = (draft, minutes_late) }
   })
@@ -42,15 +59,23 @@ fn each_draft(costs: Costs, tasks: [Task], route: [Size], visit: fn([Task])) {
   by_due = by_due_date(tasks)
   var group_size = 1
   loop {
-    var draft = List<Task>()
-    for group in by_due.chunks(group_size) {
-      append_batches(costs, edit draft, group, (_, changeover) => changeover)
-    }
-
-    visit(repair.closest_allowed(costs, draft, route))
+    visit(draft_in_groups(costs, by_due, group_size, route))
     if group_size >= by_due.size { return }
     group_size += 1 + group_size / 3
   }
+}
+
+fn draft_in_groups(costs: Costs, tasks: [Task], group_size: Int, route: [Size]) -> List<Task> {
+  claim is_permutation(result, tasks) and costs.is_allowed(result)
+
+  var draft = List<Task>()
+  for group in tasks.chunks(group_size) {
+    invariant is_permutation(draft + _rest.remaining().flat_map(left => left), tasks)
+
+    append_batches(costs, edit draft, group, (_, changeover) => changeover)
+  }
+
+  repair.closest_allowed(costs, draft, route)
 }
 
 // Adds the tasks in batches. The next batch is always the one with the lowest `price`, which is
@@ -61,18 +86,26 @@ fn append_batches(
   tasks: [Task],
   price: fn(Batch, Int) -> Int,
 ) {
-  var waiting = tasks.group_by(task => task.state).map((state, members) => Batch {
-    state,
-    tasks: members,
-    run_minutes: members.sum(task => task.run_minutes),
-    due: members[0].due,
-  })
+  claim every task: Task {
+    order.count_of(task) == (old order).count_of(task) + tasks.count_of(task)
+  }
 
-  // Batches of one mold come into view together.
-  waiting.sort_by_int(batch => batch.state.mold)
-  var in_view = List<Batch>()
+  var waiting = batches_of(tasks), in_view = List<Batch>()
   loop {
-    while in_view.size < lookahead and waiting.pop() is some(batch) { in_view.push(batch) }
+    invariant every task: Task {
+      order.count_of(task) + batched(waiting, task) + batched(in_view, task)
+        == (old order).count_of(task) + tasks.count_of(task)
+    }
+
+    while in_view.size < lookahead and waiting.pop() is some(batch) {
+      invariant every task: Task {
+        order.count_of(task) + batched(waiting, task) + batched(in_view, task)
+          == (old order).count_of(task) + tasks.count_of(task)
+      }
+
+      in_view.push(batch)
+    }
+
     from = order.last()?.state else initial_state
     next = in_view.find_min_by(batch => {
       changeover = costs.changeover(from, batch.state)
@@ -83,17 +116,57 @@ fn append_batches(
   }
 }
 
+// How many times the task is in the batches.
+spec fn batched(batches: [Batch], task: Task) -> Int {
+  batches.sum(batch => batch.tasks.count_of(task))
+}
+
+fn batches_of(tasks: [Task]) -> List<Batch> {
+  claim every task: Task { batched(result, task) == tasks.count_of(task) }
+
+  groups = tasks.group_by(task => task.state)
+  var batches = groups.map((state, members) => Batch {
+    state,
+    tasks: members,
+    run_minutes: members.sum(task => task.run_minutes),
+    due: members[0].due,
+  })
+
+  prove every task: Task { batched(batches, task) == tasks.count_of(task) } by {
+    sum_by_groups(tasks, other => other.state, groups, other => Int(other == task))
+  }
+
+  // Batches of one mold come into view together.
+  batches.sort_by_int(batch => batch.state.mold)
+  batches
+}
+
 // A job that's still meant to be on time, by its position in the order.
 data Kept { at: Size, run_minutes: Int }
 
 fn is_longer(a: Kept, b: Kept) -> Bool { a.run_minutes > b.run_minutes }
 
+fn kept_tasks(order: [Task], kept: [Kept]) -> List<Task> {
+  claim every task: Task {
+    result.count_of(task) == kept.count(job => order.get(job.at) == task)
+  }
+
+  kept.sorted_by(job => job.at).map(job => order[job.at])
+}
+
 // Moore and Hodgson's rule for the fewest late jobs: when a job would be late, give up on the
 // longest one so far, if that saves it. The jobs given up go last, with the batches that finish
 // jobs fastest first.
 pub fn with_late_jobs_last(costs: Costs, order: [Task], route: [Size]) -> List<Task> {
+  claim is_permutation(result, order) and costs.is_allowed(result)
+
   var kept = Heap<Kept>(), deferred = List<Task>(), state = initial_state, now = 0
   for at, task in order {
+    invariant every other: Task {
+      kept.items().count(job => order.get(job.at) == other) + deferred.count_of(other)
+        == order[..at].count_of(other)
+    }
+
     changeover = costs.changeover(state, task.state) else {
       deferred.push(task)
       continue
@@ -116,11 +189,13 @@ pub fn with_late_jobs_last(costs: Costs, order: [Task], route: [Size]) -> List<T
     (state, now) = (task.state, end)
   }
 
-  var result = kept.unordered().sorted_by(job => job.at).map(job => order[job.at])
+  var draft = kept_tasks(order, kept.unordered())
+  prove is_permutation(draft + deferred, order)
   deferred.sort_by_int(task => task.run_minutes)
-  append_batches(costs, edit result, deferred, (batch, changeover) => {
+  prove is_permutation(draft + deferred, order)
+  append_batches(costs, edit draft, deferred, (batch, changeover) => {
     (changeover + batch.run_minutes) / batch.tasks.size
   })
 
-  repair.closest_allowed(costs, result, route)
+  repair.closest_allowed(costs, draft, route)
 }

@@ -1,5 +1,7 @@
 // Turns a draft, which may have forbidden transitions, into an allowed order that's close to it.
-import ./costs { Costs, Task, initial_state }
+part proofs/repair
+
+import ./costs { Costs, Task, initial_state, state_after }
 import ./routes
 
 // How many lookups may be spent on finding new routes. With none left, the order keeps closer to
@@ -19,11 +21,12 @@ type WayOut {
 // At each step, takes the draft's earliest job that's allowed next and leaves a way to finish.
 // `route` is any route from the machine's starting resin.
 pub fn closest_allowed(costs: Costs, draft: [Task], route: [Size]) -> List<Task> {
+  claim is_permutation(result, draft) and costs.is_allowed(result)
+  claim if costs.is_allowed(draft) { result == draft }
+
   if costs.score(draft) is not none { return draft }
 
-  // Each queue has the positions in the draft of one resin's jobs, with the earliest last.
-  var queues = List.filled(costs.resins.size, List<Size>())
-  for at, task in reverse draft { queues[task.state.resin].push(at) }
+  var queues = queues_of(costs, draft)
 
   var way_out = WayOut {
     route,
@@ -34,8 +37,16 @@ pub fn closest_allowed(costs: Costs, draft: [Task], route: [Size]) -> List<Task>
 
   var order = List<Task>(), resin = initial_state.resin
   while order.size < draft.size {
+    invariant costs.is_allowed(order) and resin == state_after(order, initial_state).resin
+    invariant holds_the_rest(queues, draft, order) and order.size <= draft.size
+
     var earliest = draft.size
     for next, queue in queues {
+      invariant earliest == draft.size
+        or (0 <= earliest < draft.size
+          and queues[draft[earliest].state.resin].last() == earliest
+          and costs.can_follow(resin, draft[earliest].state.resin))
+
       if way_out.is_ruled_out[next] and next != way_out.route[0] { continue }
       if queue.last() is some(at) and costs.allows(resin, next) { earliest = min(earliest, at) }
     }
@@ -43,11 +54,29 @@ pub fn closest_allowed(costs: Costs, draft: [Task], route: [Size]) -> List<Task>
     task = draft.get(earliest) else panic("the route's first stop is always open")
     if not way_out.try_to_run(costs, task.state.resin) { continue }
     resin = task.state.resin
+    proof taking_a_job(queues, draft, order, earliest)
     _ = queues[resin].pop()
     order.push(task)
   }
 
+  proof nothing_is_left(order, draft)
   order
+}
+
+// Each queue has the positions in the draft of one resin's jobs, with the earliest last.
+fn queues_of(costs: Costs, draft: [Task]) -> List<List<Size>> {
+  claim result.size == costs.resins.size and holds_the_rest(result, draft, [])
+
+  var queues = List.filled(costs.resins.size, List<Size>())
+  for at, task in reverse draft {
+    invariant queues.size == costs.resins.size and is_queued_by_resin(queues, draft)
+    invariant every done in at..draft.size { draft[done].state.resin < queues.size }
+    invariant every other: Task { queued(queues, draft, other) == draft[at..].count_of(other) }
+
+    queues[task.state.resin].push(at)
+  }
+
+  queues
 }
 
 // Uses up a job of this resin, or rules the resin out if no way to finish from it is found.
