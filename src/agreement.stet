@@ -3,7 +3,8 @@ import ./costs { Costs, State, Task, initial_state, state_after }
 import ./problem { Job, Problem, PurgeMaterial, Transition }
 import ./score { Totals }
 import ./timeline {
-  Entry, PurgeStep, Timeline, is_faithful, is_unbroken, runs_materials, takes_its_full_time,
+  Entry, PurgeStep, Timeline, has_changeovers, is_faithful, is_possible, is_unbroken,
+  runs_materials, takes_its_full_time,
 }
 
 // The entries run these tasks' jobs, in this order.
@@ -33,6 +34,21 @@ pub proof fn scores_agree(problem: Problem, costs: Costs, timeline: Timeline, or
     == late.map(entry => entry.run.end - entry.job.due)
   prove timeline.late_jobs.sum(job => job.minutes_late)
     == late.sum(entry => entry.run.end - entry.job.due)
+}
+
+pub proof fn can_be_laid_out(problem: Problem, costs: Costs, order: [Task]) {
+  require costs.describes(problem), costs.is_solution(order)
+  claim is_possible(problem, order.map(task => task.job))
+
+  prove every task in order {
+    task.job < costs.tasks.size and task == costs.tasks[task.job]
+  }
+
+  permutation_map(order, costs.tasks, task => Int(task.job))
+  prove identical(costs.tasks.map(task => Int(task.job)), range_list(0, problem.jobs.size))
+  jobs = order.map(task => task.job).map(at => problem.jobs[at])
+  prove every at, task in order { costs.stands_for(task.state, jobs[at].mold, jobs[at].resin) }
+  prove has_changeovers(problem, jobs)
 }
 
 spec fn task_of(problem: Problem, costs: Costs, job: Job) -> Task {

@@ -6,7 +6,7 @@ import random
 import ./costs { Costs, Task }
 import ./moves { propose }
 import ./score { Score }
-import ./window { Change, Window }
+import ./window { Change, Window, fits }
 
 // Setting up a window reads the whole order, so a very long order gets wider windows, not more.
 const max_windows = 1000
@@ -50,24 +50,34 @@ pub fn Annealer.new(costs: Costs) -> Annealer {
 
 // Passes over the order once, trying about `moves` moves in all. The order is never made worse.
 pub fn Annealer.sweep(edit self, costs: Costs, edit order: List<Task>, moves: Int, width: Size) {
+  proved require costs.is_allowed(order)
+  claim is_permutation(order, old order) and costs.is_allowed(order)
+
   spans = window_spans(order.size, width)
   share = moves / spans.size
   for (from, to) in spans {
+    invariant is_permutation(order, old order) and costs.is_allowed(order)
+
     cap = caps_in_jobs[@rng.below(caps_in_jobs.size)] * @typical_job
     var window = Window.new(costs, order, from, to, cap)
     original = window.score
     @cool(costs, edit window, :save_jobs, share * 2 / 3)
     if window.score.late_jobs > original.late_jobs { window.restore(costs, order[from..to]) }
     @cool(costs, edit window, :polish, share / 3)
-    if window.score.is_better_than(original) { order[from..to].copy_from(window.tasks) }
+    if window.score.is_better_than(original) { window.write_back(costs, edit order, from, to) }
   }
 }
 
 // Cuts the total minutes late, even if that makes more jobs a little late for now.
 pub fn Annealer.catch_up(edit self, costs: Costs, edit order: List<Task>, moves: Int, width: Size) {
+  proved require costs.is_allowed(order)
+  claim is_permutation(order, old order) and costs.is_allowed(order)
+
   spans = window_spans(order.size, width)
   var unspent = moves
   for index, (from, to) in spans {
+    invariant is_permutation(order, old order) and costs.is_allowed(order)
+
     var window = Window.new(costs, order, from, to, cap: 0)
     if window.lateness.all(minutes => minutes <= 0) { continue }
 
@@ -75,7 +85,7 @@ pub fn Annealer.catch_up(edit self, costs: Costs, edit order: List<Task>, moves:
     share = unspent / min(spans.size - index, 4)
     unspent -= share
     @cool(costs, edit window, :catch_up, share)
-    order[from..to].copy_from(window.tasks)
+    window.write_back(costs, edit order, from, to)
   }
 }
 
@@ -90,6 +100,9 @@ fn window_spans(size: Size, width: Size) -> List<(Size, Size)> {
 
 // Leaves the window in the best order that it reached.
 fn Annealer.cool(edit self, costs: Costs, edit window: Window, phase: Phase, moves: Int) {
+  proved require window.is_allowed(costs)
+  claim window.rearranges(costs, old window)
+
   // Where jobs are late, a changeover delays them all, and it takes more heat to move anything.
   hottest = phase.hottest + if phase is :polish { 3.0 * F64(window.score.late_jobs) } else { 0.0 }
   cooling = (phase.coldest / hottest).pow(1.0 / F64(max(moves, 1)))
@@ -97,6 +110,10 @@ fn Annealer.cool(edit self, costs: Costs, edit window: Window, phase: Phase, mov
   var best = copy window.tasks, best_score = first_score
   var temperature = hottest * F64(@typical_changeover)
   for step in 0..moves {
+    invariant window.rearranges(costs, old window)
+    invariant is_permutation(best, old window.tasks)
+      and fits(costs, window.before, best, window.after)
+
     // The first order has been polished, so others that would polish up better seldom beat it yet.
     if phase is :save_jobs and step == moves / 2 and best_score == first_score {
       best.copy_from(window.tasks)

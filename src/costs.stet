@@ -1,4 +1,5 @@
 // A problem with its molds and resins numbered, so that a search can look up a changeover quickly.
+import ./bugs { ruled_out }
 import ./problem { Minutes, MoldChange, Problem }
 import ./score { Score, Totals }
 
@@ -232,6 +233,12 @@ pub spec fn Costs.can_run(self, order: [Task], from: State) -> Bool {
   }
 }
 
+pub proof fn Costs.runs_in_turn(self, first: [Task], second: [Task], from: State) {
+  claim @can_run(first + second, from)
+    == (@can_run(first, from) and @can_run(second, state_after(first, from)))
+  claim state_after(first + second, from) == state_after(second, state_after(first, from))
+}
+
 pub spec fn Costs.is_allowed(self, order: [Task]) -> Bool { @can_run(order, initial_state) }
 
 // The order has every job once, and no forbidden transition.
@@ -290,15 +297,19 @@ pub fn Costs.score(self, order: [Task]) -> Score? {
 }
 
 pub fn Costs.allowed_score(self, order: [Task]) -> Score {
-  @score(order) else panic("this order is known to be allowed")
+  proved require @is_allowed(order)
+
+  @score(order) else ruled_out("this order is known to be allowed")
 }
 
 pub inline fn Costs.allowed_changeover(self, from: State, to: State) -> Int {
-  @changeover(from, to) else panic("this transition is known to be allowed")
+  proved require @can_follow(from.resin, to.resin)
+
+  @changeover(from, to) else ruled_out("this transition is known to be allowed")
 }
 
-// Both orders have to be allowed.
 pub fn Costs.keep_better(self, edit best: List<Task>, other: [Task]) {
+  proved require @is_allowed(best) and @is_allowed(other)
   claim best == if @totals(other).beats(@totals(old best)) { other } else { old best }
 
   if @allowed_score(other).is_better_than(@allowed_score(best)) { best = other }

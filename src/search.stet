@@ -16,19 +16,24 @@ const places_per_move = 20
 // `route` is any route from the machine's starting resin. A further round never makes it worse.
 pub fn good_order(costs: Costs, route: [Size], rounds: Int, moves_per_round: Int) -> List<Task> {
   require not costs.tasks.is_empty()
+  claim costs.is_solution(result)
 
   var best = drafts.best_draft(costs, route), annealer = Annealer.new(costs)
 
   // Once a job has been given up on, others fill its place and it seldom gets back. So a second
   // order gives up on none that has a chance, and takes over whenever it's better.
-  var hopeful = drafts.least_behind(costs, with_reachable_dues(costs), route)
+  reachable = with_reachable_dues(costs)
+  var hopeful = drafts.least_behind(costs, reachable, route)
   for round in 0..rounds {
+    invariant costs.is_solution(best)
+    invariant is_permutation(hopeful, reachable) and costs.is_allowed(hopeful)
+
     if costs.allowed_score(best).late_jobs > 0 {
       width = if round % 2 == 0 { wide } else { narrow }
       annealer.catch_up(costs, edit hopeful, moves_per_round / 2, width)
-      with_real_dues = hopeful.map(task => costs.tasks[task.job])
-      costs.keep_better(edit best, with_real_dues)
-      costs.keep_better(edit best, drafts.with_late_jobs_last(costs, with_real_dues, route))
+      caught_up = with_real_dues(costs, hopeful, proof_only(reachable))
+      costs.keep_better(edit best, caught_up)
+      costs.keep_better(edit best, drafts.with_late_jobs_last(costs, caught_up, route))
     }
 
     annealer.sweep(costs, edit best, moves_per_round, wide)
@@ -41,9 +46,32 @@ pub fn good_order(costs: Costs, route: [Size], rounds: Int, moves_per_round: Int
 
 // Lifts the due date of each job that would be late even if it ran first.
 fn with_reachable_dues(costs: Costs) -> List<Task> {
+  claim has_the_same_jobs(costs, result)
+
   costs.tasks.map(task => if task.due < task.run_minutes {
     Task { ..task, due: max_minutes }
   } else {
     task
   })
+}
+
+// The tasks are the problem's, but for their due dates.
+spec fn has_the_same_jobs(costs: Costs, tasks: [Task]) -> Bool {
+  tasks.size == costs.tasks.size
+    and every at, task in tasks { task.job == at and task.state == costs.tasks[at].state }
+}
+
+fn with_real_dues(costs: Costs, order: [Task], tasks: ProofOnly<List<Task>>) -> List<Task> {
+  proved require has_the_same_jobs(costs, tasks)
+    and is_permutation(order, tasks)
+    and costs.is_allowed(order)
+  claim costs.is_solution(result)
+
+  prove every task in order {
+    task.job < costs.tasks.size and task.state == costs.tasks[task.job].state
+  }
+
+  proof permutation_map(order, tasks, task => costs.tasks[task.job])
+  prove identical(tasks.map(task => costs.tasks[task.job]), costs.tasks)
+  order.map(task => costs.tasks[task.job])
 }

@@ -1,5 +1,6 @@
 // The library's entry point: orders one machine's jobs, and returns their timeline.
 import ./agreement
+import ./bugs { ruled_out }
 import ./costs { BadInput, Costs, Task, initial_state }
 import ./exact
 import ./problem { Problem }
@@ -77,24 +78,24 @@ fn best_timeline(problem: Problem, costs: Costs) -> Timeline {
 }
 
 fn timeline_of(problem: Problem, costs: Costs, order: [Task]) -> Timeline {
-  proved require costs.describes(problem)
+  proved require costs.describes(problem) and costs.is_solution(order)
   claim timeline.is_faithful(problem, result)
 
   // The score that the search compared is the timeline's.
-  claim if is_permutation(order, costs.tasks) { result.totals() == costs.totals(order) }
+  claim result.totals() == costs.totals(order)
 
+  proof agreement.can_be_laid_out(problem, costs, order)
   laid_out = timeline.lay_out(problem, order.map(task => task.job)) catch _ {
-    panic("the search proposed an order that isn't allowed")
+    ruled_out("the search proposed an order that isn't allowed")
   }
 
-  proof if is_permutation(order, costs.tasks) {
-    agreement.scores_agree(problem, costs, laid_out, order)
-  }
-
+  proof agreement.scores_agree(problem, costs, laid_out, order)
   laid_out
 }
 
 fn good_order(costs: Costs, effort: Effort) -> List<Task> {
+  claim if succeeds { costs.is_solution(result) }
+
   moves_per_round = min(moves_per_job * costs.tasks.size, max_moves_per_round)
   rounds = effort * min_moves_per_effort.ceil_div(moves_per_round)
   search.good_order(costs, first_route(costs), rounds, moves_per_round)

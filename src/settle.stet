@@ -15,10 +15,17 @@ data Summary {
 }
 
 pub fn settle(costs: Costs, edit order: List<Task>) {
+  proved require costs.is_allowed(order)
+  claim is_permutation(order, old order) and costs.is_allowed(order)
+
   var window = Window.new(costs, order, 0, order.size, cap: 0), is_settled = false
   while not is_settled and window.lateness.any(minutes => minutes > 0) {
+    invariant window.is_on(costs, order, 0, order.size)
+
     is_settled = true
     for from in 0..order.size {
+      invariant window.is_on(costs, order, 0, order.size)
+
       move = best_move(costs, window, from) else continue
       window.apply(costs, move)
       is_settled = false
@@ -30,11 +37,16 @@ pub fn settle(costs: Costs, edit order: List<Task>) {
 
 // Returns none if there's no place for the job at `from` that makes the order less late.
 fn best_move(costs: Costs, window: Window, from: Size) -> Move? {
+  proved require window.is_allowed(costs)
+  claim if result is some(move) { window.allows(costs, move) }
+
   lateness = window.lateness
   job = Summary {}.with_job(lateness[from])
   rests = suffix_summaries(lateness)
   var best: Move? = none, best_change = Score {}, passed = Summary {}
   for to in reverse 0..from {
+    invariant if best is some(move) { window.allows(costs, move) }
+
     passed = passed.with_job(lateness[to])
     move = Move { a: to, b: from, c: from, d: from + 1 }
     change = improvement(costs, window, move, passed, job, rests[move.d]) else continue
@@ -43,6 +55,8 @@ fn best_move(costs: Costs, window: Window, from: Size) -> Move? {
 
   passed = Summary {}
   for to in from + 1..lateness.size {
+    invariant if best is some(move) { window.allows(costs, move) }
+
     passed = passed.with_job(lateness[to])
     move = Move { a: from, b: from + 1, c: from + 1, d: to + 1 }
     change = improvement(costs, window, move, job, passed, rests[move.d]) else continue
@@ -62,6 +76,9 @@ fn improvement(
   second: Summary,
   rest: Summary,
 ) -> Score? {
+  proved require window.is_allowed(costs)
+  claim if result is not none { window.allows(costs, move) }
+
   shifts = try window.shifts(costs, move)
   at_best = first.best_case(shifts.first)
     .plus(second.best_case(shifts.second))

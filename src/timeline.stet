@@ -104,8 +104,25 @@ pub spec fn Timeline.totals(self) -> Totals {
   }
 }
 
+// The tables have every changeover between these jobs.
+pub spec fn has_changeovers(problem: Problem, jobs: [Job]) -> Bool {
+  every at, job in jobs {
+    mold = if at == 0 { problem.setup.mold } else { jobs[at - 1].mold }
+    resin = if at == 0 { problem.setup.resin } else { jobs[at - 1].resin }
+    problem.mold_change_minutes(mold, job.mold) is not none
+      and problem.purge_minutes(resin, job.resin) is not none
+  }
+}
+
+pub spec fn is_possible(problem: Problem, order: [Int]) -> Bool {
+  every at in order { 0 <= at < problem.jobs.size }
+    and is_permutation(order, range_list(0, problem.jobs.size))
+    and has_changeovers(problem, order.map(at => problem.jobs[at]))
+}
+
 // `order` lists positions in `problem.jobs`.
 pub fn lay_out(problem: Problem, order: [Int]) -> Timeline {
+  claim if is_possible(problem, order) { succeeds }
   claim if succeeds { is_faithful(problem, result) }
   claim if succeeds {
     result.entries.map(entry => entry.job) == order.map(at => problem.jobs[at])
@@ -120,18 +137,26 @@ pub fn lay_out(problem: Problem, order: [Int]) -> Timeline {
 }
 
 fn jobs_in_order(jobs: [Job], order: [Int]) -> List<Job> {
+  claim if is_permutation(order, range_list(0, jobs.size)) { succeeds }
   claim if succeeds {
     is_permutation(result, jobs) and result == order.map(at => jobs[at])
   }
 
   positions = List.filled_by(jobs.size, at => at)
-  if order.sorted() != positions { fail BadOrder.not_each_job_once }
+  sorted = order.sorted()
+  prove identical(positions, range_list(0, jobs.size))
+  proof if is_permutation(order, positions) {
+    permutation_sorted(sorted, positions, (a, b) => a < b)
+  }
+
+  if sorted != positions { fail BadOrder.not_each_job_once }
   proof permutation_map(order, positions, at => jobs[at])
   prove identical(positions.map(at => jobs[at]), jobs)
   order.map(at => jobs[at])
 }
 
 fn lay_out_jobs(problem: Problem, jobs: [Job]) -> List<Entry> {
+  claim if has_changeovers(problem, jobs) { succeeds }
   claim if succeeds {
     result.map(entry => entry.job) == jobs
       and is_unbroken(problem, result)
@@ -153,6 +178,9 @@ fn lay_out_jobs(problem: Problem, jobs: [Job]) -> List<Entry> {
 }
 
 fn lay_out_job(problem: Problem, from: Setup, start: Int, job: Job) -> Entry {
+  claim succeeds
+    == (problem.mold_change_minutes(from.mold, job.mold) is not none
+      and problem.purge_minutes(from.resin, job.resin) is not none)
   claim if succeeds {
     result.from == from and identical(result.job, job) and result.mold_change.start == start
   }

@@ -1,10 +1,17 @@
 // A stretch of an order that's being rearranged. It works out what a move would do to the whole
 // order's score, while reading only the jobs inside it.
-import ./costs { Costs, State, Task, initial_state }
+part proofs/window
+
+import ./costs { Costs, State, Task, initial_state, state_after }
 import ./score { Score }
 
 // Swaps the jobs in `a..b` with those in `c..d`. Neither is empty, but `b..c` may be.
 pub data Move { a: Size, b: Size, c: Size, d: Size } where a < b <= c < d
+
+pub spec fn Move.applied_to(self, tasks: [Task]) -> [Task] {
+  if @d > tasks.size { return tasks }
+  tasks[..@a] + tasks[@c..@d] + tasks[@b..@c] + tasks[@a..@b] + tasks[@d..]
+}
 
 // What a move adds to the score. `capped_minutes` counts each job's minutes late up to a cap.
 pub data Change { score: Score, capped_minutes: Int }
@@ -13,9 +20,9 @@ pub type Window {
   pub readonly tasks: List<Task>,
   // The changeover is the window's, and the lateness includes the tail's.
   pub readonly score: Score,
-  before: State,
+  pub readonly before: State,
   start: Int,
-  after: State?,
+  pub readonly after: State?,
   cap: Int,
   changeovers: List<Int> = [],            // One before each job, and one before the tail.
   pub readonly lateness: List<Int> = [],  // Negative for a job that's early.
@@ -29,10 +36,40 @@ type Tail { offsets: List<Int>, sums: List<Int> }
 
 data Lateness { jobs: Int = 0, minutes: Int = 0, capped_minutes: Int = 0 }
 
-// `order` has to be allowed.
+// The tasks make no forbidden transition, among themselves or with the jobs on either side.
+pub spec fn fits(costs: Costs, before: State, tasks: [Task], after: State?) -> Bool {
+  costs.can_run(tasks, before)
+    and (after is none
+      or after is some(next) and costs.can_follow(state_after(tasks, before).resin, next.resin))
+}
+
+pub spec fn Window.is_allowed(self, costs: Costs) -> Bool { fits(costs, @before, @tasks, @after) }
+
+// The window has the jobs that it had, in an allowed order.
+pub spec fn Window.rearranges(self, costs: Costs, earlier: Window) -> Bool {
+  @before == earlier.before
+    and @after == earlier.after
+    and is_permutation(@tasks, earlier.tasks)
+    and @is_allowed(costs)
+}
+
+// The window is on `order[from..to]`, whose jobs it has in an allowed order.
+pub spec fn Window.is_on(self, costs: Costs, order: [Task], from: Int, to: Int) -> Bool {
+  0 <= from <= to <= order.size
+    and @before == state_after(order[..from], initial_state)
+    and @after == order.get(to)?.state
+    and is_permutation(@tasks, order[from..to])
+    and @is_allowed(costs)
+}
+
 pub fn Window.new(costs: Costs, order: [Task], from: Size, to: Size, cap: Int) -> Window {
+  proved require costs.is_allowed(order)
+  claim result.is_on(costs, order, from, to) and result.tasks == order[from..to]
+
   var before = initial_state, start = 0
-  for task in order[..from] {
+  for at, task in order[..from] {
+    invariant before == state_after(order[..at], initial_state)
+
     start += costs.allowed_changeover(before, task.state) + task.run_minutes
     before = task.state
   }
@@ -51,7 +88,22 @@ pub fn Window.new(costs: Costs, order: [Task], from: Size, to: Size, cap: Int) -
   window
 }
 
+// Copies the window's jobs back into the order that it's on.
+pub fn Window.write_back(self, costs: Costs, edit order: List<Task>, from: Size, to: Size) {
+  proved require costs.is_allowed(order) and @is_on(costs, order, from, to)
+  claim is_permutation(order, old order) and costs.is_allowed(order)
+
+  proof splice(costs, self, order, from, to)
+  spec spliced = order[..from] + @tasks + order[to..]
+  order[from..to].copy_from(@tasks)
+  prove order == spliced
+}
+
 fn Tail.new(costs: Costs, tasks: [Task]) -> Tail {
+  proved require every at in 1..tasks.size {
+    costs.can_follow(tasks[at - 1].state.resin, tasks[at].state.resin)
+  }
+
   var offsets = List<Int>(), now = 0
   for at, task in tasks {
     if at > 0 {
@@ -81,10 +133,14 @@ fn Tail.late_after(self, start: Int) -> (Int, Int) {
 }
 
 fn Window.refresh(edit self, costs: Costs) {
+  proved require @is_allowed(costs)
+
   @changeovers.clear()
   @lateness.clear()
   var score = Score {}, state = @before, now = @start
-  for task in @tasks {
+  for at, task in @tasks {
+    invariant state == state_after(@tasks[..at], @before)
+
     changeover = costs.allowed_changeover(state, task.state)
     now += changeover + task.run_minutes
     @changeovers.push(changeover)
@@ -100,18 +156,28 @@ fn Window.refresh(edit self, costs: Costs) {
   @score = score.plus(Score { late_jobs, minutes_late, changeover_minutes: last })
 }
 
-// `tasks` has to be an allowed order of the window's jobs.
 pub fn Window.restore(edit self, costs: Costs, tasks: [Task]) {
+  proved require fits(costs, @before, tasks, @after)
+  claim @tasks == tasks and @before == old @before and @after == old @after
+
   @tasks.copy_from(tasks)
   @refresh(costs)
 }
 
-// The move has to be one that `shifts` allows.
 pub fn Window.apply(edit self, costs: Costs, move: Move) {
+  proved require @allows(costs, move)
+  claim @tasks == move.applied_to(old @tasks) and @rearranges(costs, old self)
+
+  proof keeps_the_jobs(move, @tasks)
   Move { a, b, c, d } = move
   @tasks[a..d].rotate_left(c - a)
   @tasks[a + d - c..d].rotate_left(b - a)
+  prove @tasks == move.applied_to(old @tasks)
   @refresh(costs)
+}
+
+pub spec fn Window.allows(self, costs: Costs, move: Move) -> Bool {
+  move.d <= @tasks.size and fits(costs, @before, move.applied_to(@tasks), @after)
 }
 
 // How many minutes later a move makes each part. The last is also the changeover that it adds.
@@ -119,6 +185,13 @@ pub data Shifts { first: Int, middle: Int, second: Int, rest: Int }
 
 // Returns none if the move makes a forbidden transition.
 pub fn Window.shifts(self, costs: Costs, move: Move) -> Shifts? {
+  proved require @is_allowed(costs)
+  claim if move.d <= @tasks.size { (result is not none) == @allows(costs, move) } by {
+    if move.d <= @tasks.size { only_the_joints_matter(costs, self, move) }
+  }
+
+  claim if result is not none { move.d <= @tasks.size }
+
   Move { a, b, c, d } = move
   var state = if a == 0 { @before } else { @tasks[a - 1].state }
   var now = @run_start(a) - @changeovers[a]
