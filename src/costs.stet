@@ -259,6 +259,14 @@ pub spec fn Costs.totals(self, order: [Task]) -> Totals {
   @totals(before).with_job(gap, @end_of(order) - last.due)
 }
 
+// How long after it's due each job ends, which is negative for one that's early.
+pub spec fn Costs.lateness_of(self, order: [Task]) -> [Int] {
+  claim result.size == order.size
+
+  last = order.last() else return []
+  @lateness_of(order[..order.size - 1]) + [@end_of(order) - last.due]
+}
+
 pub fn Costs.allows(self, from_resin: Size, to_resin: Size) -> Bool {
   claim result == @can_follow(from_resin, to_resin)
 
@@ -304,6 +312,7 @@ pub fn Costs.allowed_score(self, order: [Task]) -> Score {
 
 pub inline fn Costs.allowed_changeover(self, from: State, to: State) -> Int {
   proved require @can_follow(from.resin, to.resin)
+  claim result == @gap(from, to)
 
   @changeover(from, to) else ruled_out("this transition is known to be allowed")
 }

@@ -62,13 +62,28 @@ pub spec fn Window.is_on(self, costs: Costs, order: [Task], from: Int, to: Int) 
     and @is_allowed(costs)
 }
 
+// The window has all of an order, and what it has worked out about it is right.
+pub spec fn Window.is_whole(self, costs: Costs) -> Bool {
+  @has_nothing_outside()
+    and @lateness == costs.lateness_of(@tasks)
+    and @changeovers.size > @tasks.size
+    and every at, task in @tasks {
+      @changeovers[at] == costs.gap(state_after(@tasks[..at], initial_state), task.state)
+    }
+}
+
+spec fn Window.has_nothing_outside(self) -> Bool {
+  @before == initial_state and @start == 0 and @after is none
+}
+
 pub fn Window.new(costs: Costs, order: [Task], from: Size, to: Size, cap: Int) -> Window {
   proved require costs.is_allowed(order)
   claim result.is_on(costs, order, from, to) and result.tasks == order[from..to]
+  claim if from == 0 and to == order.size { result.is_whole(costs) }
 
   var before = initial_state, start = 0
   for at, task in order[..from] {
-    invariant before == state_after(order[..at], initial_state)
+    invariant before == state_after(order[..at], initial_state) and (at > 0 or start == 0)
 
     start += costs.allowed_changeover(before, task.state) + task.run_minutes
     before = task.state
@@ -134,12 +149,21 @@ fn Tail.late_after(self, start: Int) -> (Int, Int) {
 
 fn Window.refresh(edit self, costs: Costs) {
   proved require @is_allowed(costs)
+  claim if @has_nothing_outside() { @is_whole(costs) }
 
   @changeovers.clear()
   @lateness.clear()
   var score = Score {}, state = @before, now = @start
   for at, task in @tasks {
-    invariant state == state_after(@tasks[..at], @before)
+    invariant state == state_after(@tasks[..at], @before) and @changeovers.size == at
+    invariant if @has_nothing_outside() {
+      now == costs.end_of(@tasks[..at])
+        and @lateness == costs.lateness_of(@tasks[..at])
+        and every done in 0..at {
+          @changeovers[done]
+            == costs.gap(state_after(@tasks[..done], initial_state), @tasks[done].state)
+        }
+    }
 
     changeover = costs.allowed_changeover(state, task.state)
     now += changeover + task.run_minutes
@@ -167,6 +191,7 @@ pub fn Window.restore(edit self, costs: Costs, tasks: [Task]) {
 pub fn Window.apply(edit self, costs: Costs, move: Move) {
   proved require @allows(costs, move)
   claim @tasks == move.applied_to(old @tasks) and @rearranges(costs, old self)
+  claim if (old self).is_whole(costs) { @is_whole(costs) }
 
   proof keeps_the_jobs(move, @tasks)
   Move { a, b, c, d } = move
@@ -183,6 +208,20 @@ pub spec fn Window.allows(self, costs: Costs, move: Move) -> Bool {
 // How many minutes later a move makes each part. The last is also the changeover that it adds.
 pub data Shifts { first: Int, middle: Int, second: Int, rest: Int }
 
+pub spec fn shifted(lateness: [Int], shift: Int) -> [Int] {
+  lateness.map(minutes => minutes + shift)
+}
+
+pub spec fn Shifts.applied_to(self, lateness: [Int], move: Move) -> [Int] {
+  Move { a, b, c, d } = move
+  if d > lateness.size { return lateness }
+  lateness[..a]
+    + shifted(lateness[c..d], @second)
+    + shifted(lateness[b..c], @middle)
+    + shifted(lateness[a..b], @first)
+    + shifted(lateness[d..], @rest)
+}
+
 // Returns none if the move makes a forbidden transition.
 pub fn Window.shifts(self, costs: Costs, move: Move) -> Shifts? {
   proved require @is_allowed(costs)
@@ -191,6 +230,9 @@ pub fn Window.shifts(self, costs: Costs, move: Move) -> Shifts? {
   }
 
   claim if result is not none { move.d <= @tasks.size }
+  claim if @is_whole(costs) and result is some(shifts) {
+    costs.lateness_of(move.applied_to(@tasks)) == shifts.applied_to(@lateness, move)
+  }
 
   Move { a, b, c, d } = move
   var state = if a == 0 { @before } else { @tasks[a - 1].state }
@@ -207,7 +249,9 @@ pub fn Window.shifts(self, costs: Costs, move: Move) -> Shifts? {
     now - @tail_start
   }
 
-  Shifts { first, middle, second, rest }
+  shifts = Shifts { first, middle, second, rest }
+  proof if @is_whole(costs) { shifts_are_exact(costs, self, move, shifts) }
+  shifts
 }
 
 // Runs the jobs in `from..to` next, and returns how much later than before they are.
