@@ -1,7 +1,9 @@
 // Proves that the search, which works on numbered tasks, sees what the user sees in a timeline.
 import ./costs { Costs, State, Task, initial_state, state_after }
+import ./drafts
 import ./problem { Job, Problem, PurgeMaterial, Transition }
 import ./score { Totals }
+import ./settle { moved }
 import ./timeline {
   Entry, PurgeStep, Timeline, has_changeovers, is_faithful, is_possible, is_unbroken,
   runs_materials, takes_its_full_time,
@@ -52,21 +54,22 @@ pub proof fn can_be_laid_out(problem: Problem, costs: Costs, order: [Task]) {
 }
 
 spec fn task_of(problem: Problem, costs: Costs, job: Job) -> Task {
-  costs.tasks.get(problem.jobs.find_where(listed => listed.id == job.id) else 0)
+  costs.tasks.get(problem.position_of(job))
     else Task { job: 0, state: initial_state, run_minutes: 0, due: 0 }
 }
 
 pub spec fn order_of(problem: Problem, costs: Costs, timeline: Timeline) -> [Task] {
-  timeline.entries.map(entry => entry.job).map(job => task_of(problem, costs, job))
+  timeline.jobs().map(job => task_of(problem, costs, job))
 }
 
 // Every timeline that keeps the rules is one that the search could propose, with the same score.
 pub proof fn is_searchable(problem: Problem, costs: Costs, timeline: Timeline) {
   require costs.describes(problem), is_faithful(problem, timeline)
   claim costs.is_solution(order_of(problem, costs, timeline))
+  claim shows(problem, costs, timeline.entries, order_of(problem, costs, timeline))
   claim costs.totals(order_of(problem, costs, timeline)) == timeline.totals()
 
-  jobs = timeline.entries.map(entry => entry.job)
+  jobs = timeline.jobs()
   order = order_of(problem, costs, timeline)
   prove every at, job in problem.jobs { task_of(problem, costs, job) == costs.tasks[at] }
   prove identical(problem.jobs.map(job => task_of(problem, costs, job)), costs.tasks)
@@ -74,6 +77,50 @@ pub proof fn is_searchable(problem: Problem, costs: Costs, timeline: Timeline) {
   prove every job in jobs { problem.jobs.has(job) }
   prove shows(problem, costs, timeline.entries, order)
   scores_agree(problem, costs, timeline, order)
+}
+
+// An order that's no worse than the plain orders of the tasks is no worse than their timelines.
+pub proof fn matches_a_plain_timeline(
+  problem: Problem,
+  costs: Costs,
+  order: [Task],
+  plain: Timeline,
+) {
+  require costs.describes(problem),
+    is_faithful(problem, plain),
+    drafts.matches_plain_orders(costs, order)
+  require plain.jobs() == problem.jobs or problem.is_by_due_date(plain.jobs())
+  claim not plain.totals().beats(costs.totals(order))
+
+  is_searchable(problem, costs, plain)
+  tasks = order_of(problem, costs, plain)
+  prove every at, job in problem.jobs { problem.position_of(job) == at }
+  if plain.jobs() == problem.jobs {
+    prove tasks == costs.tasks
+  } else {
+    prove drafts.is_by_due_date(tasks)
+  }
+}
+
+pub proof fn is_settled_against(
+  problem: Problem,
+  costs: Costs,
+  order: [Task],
+  settled: Timeline,
+  other: Timeline,
+  from: Int,
+  to: Int,
+) {
+  require costs.describes(problem), shows(problem, costs, settled.entries, order)
+  require settle.is_settled(costs, order), 0 <= from < order.size, 0 <= to < order.size
+  require is_faithful(problem, other), other.jobs() == moved(settled.jobs(), from, to)
+  claim not other.totals().is_less_late_than(costs.totals(order))
+
+  is_searchable(problem, costs, other)
+  prove every at, job in problem.jobs { problem.position_of(job) == at }
+  prove order_of(problem, costs, settled) == order
+  prove order_of(problem, costs, other) == moved(order, from, to)
+  prove settle.has_no_better_place(costs, order, from)
 }
 
 spec fn state_before(order: [Task], at: Int) -> State {

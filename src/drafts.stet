@@ -9,12 +9,22 @@ const lookahead = 512
 data Batch { state: State, tasks: List<Task>, run_minutes: Int, due: Int }
 
 // Jobs that are due together stay as they were listed.
-pub fn by_due_date(tasks: [Task]) -> List<Task> { tasks.sorted_by(task => (task.due, task.job)) }
+fn by_due_date(tasks: [Task]) -> List<Task> { tasks.sorted_by(task => (task.due, task.job)) }
+
+spec fn is_due_before(task: Task, other: Task) -> Bool {
+  (task.due, task.job) < (other.due, other.job)
+}
+
+pub spec fn is_by_due_date(order: [Task]) -> Bool {
+  every at in 1..order.size { is_due_before(order[at - 1], order[at]) }
+}
 
 // Neither the jobs as they're listed nor by due date is a better order, where those are allowed.
 pub spec fn matches_plain_orders(costs: Costs, order: [Task]) -> Bool {
-  every plain in [costs.tasks, by_due_date(costs.tasks)] {
-    if costs.is_allowed(plain) { not costs.totals(plain).beats(costs.totals(order)) }
+  every plain: List<Task> {
+    if costs.is_solution(plain) and (plain == costs.tasks or is_by_due_date(plain)) {
+      not costs.totals(plain).beats(costs.totals(order))
+    }
   }
 }
 
@@ -24,7 +34,14 @@ pub fn best_draft(costs: Costs, route: [Size]) -> List<Task> {
   claim costs.is_solution(result)
   claim matches_plain_orders(costs, result)
 
-  var best = repair.closest_allowed(costs, by_due_date(costs.tasks), route)
+  by_due = by_due_date(costs.tasks)
+  prove every plain: List<Task> {
+    if is_permutation(plain, costs.tasks) and is_by_due_date(plain) { plain == by_due }
+  } by {
+    permutation_sorted(by_due, plain, (task, other) => is_due_before(task, other))
+  }
+
+  var best = repair.closest_allowed(costs, by_due, route)
   if costs.score(costs.tasks) is not none { costs.keep_better(edit best, costs.tasks) }
   each_draft(costs, costs.tasks, route, draft => {
     invariant costs.is_solution(best) and matches_plain_orders(costs, best)

@@ -31,6 +31,17 @@ pub data Problem {
   purges: Map<Transition, Purge>,
 }
 
+pub spec fn Problem.position_of(self, job: Job) -> Int {
+  @jobs.find_where(listed => listed.id == job.id) else 0
+}
+
+// Jobs that are due together are in the order that they were listed.
+pub spec fn Problem.is_by_due_date(self, order: [Job]) -> Bool {
+  every at in 1..order.size {
+    (order[at - 1].due, @position_of(order[at - 1])) < (order[at].due, @position_of(order[at]))
+  }
+}
+
 pub fn Job.setup(self) -> Setup { Setup { mold: @mold, resin: @resin } }
 
 pub fn Purge.total_minutes(self) -> Int {

@@ -16,7 +16,8 @@ const places_per_move = 20
 // `route` is any route from the machine's starting resin. A further round never makes it worse.
 pub fn good_order(costs: Costs, route: [Size], rounds: Int, moves_per_round: Int) -> List<Task> {
   require not costs.tasks.is_empty()
-  claim costs.is_solution(result)
+  claim costs.is_solution(result) and drafts.matches_plain_orders(costs, result)
+  claim if rounds > 0 and costs.tasks.size <= settle.max_jobs { settle.is_settled(costs, result) }
 
   var best = drafts.best_draft(costs, route), annealer = Annealer.new(costs)
 
@@ -25,7 +26,8 @@ pub fn good_order(costs: Costs, route: [Size], rounds: Int, moves_per_round: Int
   reachable = with_reachable_dues(costs)
   var hopeful = drafts.least_behind(costs, reachable, route)
   for round in 0..rounds {
-    invariant costs.is_solution(best)
+    invariant costs.is_solution(best) and drafts.matches_plain_orders(costs, best)
+    invariant round == 0 or best.size > settle.max_jobs or settle.is_settled(costs, best)
     invariant is_permutation(hopeful, reachable) and costs.is_allowed(hopeful)
 
     if costs.allowed_score(best).late_jobs > 0 {
@@ -36,8 +38,11 @@ pub fn good_order(costs: Costs, route: [Size], rounds: Int, moves_per_round: Int
       costs.keep_better(edit best, drafts.with_late_jobs_last(costs, caught_up, route))
     }
 
-    annealer.sweep(costs, edit best, moves_per_round, wide)
-    rescue.pull_forward(costs, edit best, places_per_move * moves_per_round)
+    // These go by a window's running score, so their result is scored afresh before it's kept.
+    var improved = copy best
+    annealer.sweep(costs, edit improved, moves_per_round, wide)
+    rescue.pull_forward(costs, edit improved, places_per_move * moves_per_round)
+    costs.keep_better(edit best, improved)
     if best.size <= settle.max_jobs { settle.settle(costs, edit best) }
   }
 

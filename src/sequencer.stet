@@ -1,11 +1,15 @@
 // The library's entry point: orders one machine's jobs, and returns their timeline.
+part proofs/sequencer
+
 import ./agreement
 import ./bugs { ruled_out }
 import ./costs { BadInput, Costs, Task, initial_state }
+import ./drafts
 import ./exact
 import ./problem { Problem }
 import ./routes
 import ./search
+import ./settle { moved }
 import ./timeline { Timeline }
 
 // The lookups that the search for a route may make, on top of what an easy case takes.
@@ -36,12 +40,16 @@ pub fn plan(problem: Problem, effort: Effort = default_effort) -> Plan fails Bad
   claim if succeeds { result.is_optimal == (problem.jobs.size <= 16) }
   claim if succeeds and result.is_optimal { is_the_best(problem, result.timeline) }
   claim if problem.jobs.size <= 16 and fails NoOrder(_) { has_no_timeline(problem) }
+  claim if succeeds { matches_plain_orders(problem, result.timeline) }
+  claim if succeeds and effort > 0 and problem.jobs.size <= 1000 {
+    no_move_is_less_late(problem, result.timeline)
+  }
 
   costs = Costs.new(problem)
   if costs.tasks.size <= exact.max_jobs {
     Plan { timeline: best_timeline(problem, costs), is_optimal: true }
   } else {
-    Plan { timeline: timeline_of(problem, costs, good_order(costs, effort)), is_optimal: false }
+    Plan { timeline: good_timeline(problem, costs, effort), is_optimal: false }
   }
 }
 
@@ -55,6 +63,30 @@ pub spec fn is_the_best(problem: Problem, best: Timeline) -> Bool {
 
 pub spec fn has_no_timeline(problem: Problem) -> Bool {
   every other: Timeline { not timeline.is_faithful(problem, other) }
+}
+
+// Running the jobs as they're listed, or by due date, is no better.
+pub spec fn matches_plain_orders(problem: Problem, planned: Timeline) -> Bool {
+  every plain: Timeline {
+    if timeline.is_faithful(problem, plain)
+        and (plain.jobs() == problem.jobs or problem.is_by_due_date(plain.jobs())) {
+      not plain.totals().beats(planned.totals())
+    }
+  }
+}
+
+// Moving one job to another place is never less late, whatever changeover it would be worth.
+pub spec fn no_move_is_less_late(problem: Problem, planned: Timeline) -> Bool {
+  every other: Timeline {
+    every from in 0..planned.entries.size {
+      every to in 0..planned.entries.size {
+        if timeline.is_faithful(problem, other)
+            and other.jobs() == moved(planned.jobs(), from, to) {
+          not other.totals().is_less_late_than(planned.totals())
+        }
+      }
+    }
+  }
 }
 
 fn best_timeline(problem: Problem, costs: Costs) -> Timeline {
@@ -80,6 +112,7 @@ fn best_timeline(problem: Problem, costs: Costs) -> Timeline {
 fn timeline_of(problem: Problem, costs: Costs, order: [Task]) -> Timeline {
   proved require costs.describes(problem) and costs.is_solution(order)
   claim timeline.is_faithful(problem, result)
+    and agreement.shows(problem, costs, result.entries, order)
 
   // The score that the search compared is the timeline's.
   claim result.totals() == costs.totals(order)
@@ -93,12 +126,26 @@ fn timeline_of(problem: Problem, costs: Costs, order: [Task]) -> Timeline {
   laid_out
 }
 
-fn good_order(costs: Costs, effort: Effort) -> List<Task> {
-  claim if succeeds { costs.is_solution(result) }
+fn good_timeline(problem: Problem, costs: Costs, effort: Effort) -> Timeline {
+  proved require costs.describes(problem)
+  claim if succeeds {
+    timeline.is_faithful(problem, result) and matches_plain_orders(problem, result)
+  }
+
+  claim if succeeds and effort > 0 and problem.jobs.size <= settle.max_jobs {
+    no_move_is_less_late(problem, result)
+  }
 
   moves_per_round = min(moves_per_job * costs.tasks.size, max_moves_per_round)
   rounds = effort * min_moves_per_effort.ceil_div(moves_per_round)
-  search.good_order(costs, first_route(costs), rounds, moves_per_round)
+  order = search.good_order(costs, first_route(costs), rounds, moves_per_round)
+  planned = timeline_of(problem, costs, order)
+  prove matches_plain_orders(problem, planned) by {
+    plain_orders_carry_over(problem, costs, order, planned)
+  }
+
+  proof if settle.is_settled(costs, order) { settling_carries_over(problem, costs, order, planned) }
+  planned
 }
 
 fn first_route(costs: Costs) -> List<Size> {

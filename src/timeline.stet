@@ -95,6 +95,8 @@ pub spec fn is_faithful(problem: Problem, timeline: Timeline) -> Bool {
       == timeline.entries.sum(entry => entry.run.start - entry.mold_change.start)
 }
 
+pub spec fn Timeline.jobs(self) -> [Job] { @entries.map(entry => entry.job) }
+
 // What a user compares two timelines by.
 pub spec fn Timeline.totals(self) -> Totals {
   Totals {

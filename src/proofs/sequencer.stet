@@ -1,0 +1,36 @@
+// Carries what the search guarantees of its order over to the timeline that's returned.
+part of sequencer
+
+proof fn plain_orders_carry_over(problem: Problem, costs: Costs, order: [Task], planned: Timeline) {
+  require costs.describes(problem), drafts.matches_plain_orders(costs, order)
+  require planned.totals() == costs.totals(order)
+  claim matches_plain_orders(problem, planned)
+
+  prove every plain: Timeline {
+    if timeline.is_faithful(problem, plain)
+        and (plain.jobs() == problem.jobs or problem.is_by_due_date(plain.jobs())) {
+      not plain.totals().beats(planned.totals())
+    }
+  } by {
+    agreement.matches_a_plain_timeline(problem, costs, order, plain)
+  }
+}
+
+proof fn settling_carries_over(problem: Problem, costs: Costs, order: [Task], planned: Timeline) {
+  require costs.describes(problem), agreement.shows(problem, costs, planned.entries, order)
+  require settle.is_settled(costs, order), planned.totals() == costs.totals(order)
+  claim no_move_is_less_late(problem, planned)
+
+  prove every other: Timeline {
+    every from in 0..planned.entries.size {
+      every to in 0..planned.entries.size {
+        if timeline.is_faithful(problem, other)
+            and other.jobs() == moved(planned.jobs(), from, to) {
+          not other.totals().is_less_late_than(planned.totals())
+        }
+      }
+    }
+  } by {
+    agreement.is_settled_against(problem, costs, order, planned, other, from, to)
+  }
+}
