@@ -20,6 +20,10 @@ pub type Costs {
 }
   claim every at, task in @tasks { task.job == at and task.state.resin < @resins.size }
 
+  // Staying with a resin is always allowed.
+  claim @purge_rows.size == @resins.size
+  claim every resin, row in @purge_rows { row.size == @resins.size and row[resin] is not none }
+
 // The molds that no entry changes from all share a row. So thousands of molds with one usual change
 // time don't need a square table.
 type MoldTable { row_of_mold: List<Size>, rows: List<List<Minutes?>> }

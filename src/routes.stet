@@ -3,7 +3,9 @@
 // A route is a list of resins, in which every resin that has jobs appears. Each stop takes one job,
 // so a resin can be a bridge between others as many times as it has jobs. Its other jobs can join
 // any of its stops. This includes the Hamiltonian path problem, so the search has a budget.
-import ./costs { Costs, initial_state }
+part proofs/routes
+
+import ./costs { Costs, Task, initial_state }
 
 pub type Outcome = found(List<Size>) | impossible | gave_up
 
@@ -20,14 +22,45 @@ type Search {
   budget: Int,
 }
 
+pub spec fn is_walk(costs: Costs, from: Int, stops: [Size]) -> Bool {
+  every at, stop in stops {
+    costs.can_follow(if at == 0 { from } else { stops[at - 1] }, stop)
+  }
+}
+
+pub spec fn is_route(costs: Costs, from: Int, jobs_left: [Int], route: [Size]) -> Bool {
+  is_walk(costs, from, route)
+    and every stop in route { stop < jobs_left.size }
+    and every resin, count in jobs_left { min(count, 1) <= route.count_of(resin) <= count }
+}
+
+pub spec fn has_no_route(costs: Costs, from: Int, jobs_left: [Int]) -> Bool {
+  every route: List<Size> { not is_route(costs, from, jobs_left, route) }
+}
+
+pub spec fn resin_counts(costs: Costs, tasks: [Task]) -> [Int] {
+  range_list(0, costs.resins.size).map(resin => tasks.count(task => task.state.resin == resin))
+}
+
 pub fn jobs_per_resin(costs: Costs) -> List<Int> {
+  claim result == resin_counts(costs, costs.tasks)
+
   var counts = List.filled(costs.resins.size, 0)
-  for task in costs.tasks { counts[task.state.resin] += 1 }
+  for at, task in costs.tasks {
+    invariant counts == resin_counts(costs, costs.tasks[..at])
+
+    counts[task.state.resin] += 1
+  }
+
   counts
 }
 
 // `budget` counts lookups in the purge table, and is reduced by what the search spends.
 pub fn find(costs: Costs, from: Size, jobs_left: [Int], edit budget: Int) -> Outcome {
+  require every count in jobs_left { count >= 0 }
+  claim if result is :found(route) { is_route(costs, from, jobs_left, route) }
+  claim if result is :impossible { has_no_route(costs, from, jobs_left) }
+
   var search = Search {
     jobs_left,
     is_pending: List.filled(jobs_left.size, false),
@@ -37,15 +70,25 @@ pub fn find(costs: Costs, from: Size, jobs_left: [Int], edit budget: Int) -> Out
   }
 
   for resin, count in jobs_left {
+    invariant search.is_sound(costs) and search.jobs_left == jobs_left and search.route.size == 0
+    invariant every other, is_pending in search.is_pending {
+      is_pending == (other < resin and jobs_left[other] > 0)
+    }
+
     if count > 0 { search.set_pending(costs, resin, true) }
   }
 
+  proof routes_finish(costs, from, jobs_left, search.is_pending)
   is_found = search.finish_from(costs, from)
   budget = search.budget
   if is_found { :found(search.route) } else if budget < 0 { :gave_up } else { :impossible }
 }
 
 fn Search.set_pending(edit self, costs: Costs, resin: Size, is_pending: Bool) {
+  claim @is_pending == (old @is_pending).with_item_at(resin, is_pending)
+  claim @pending_count == old @pending_count + if is_pending { 1 } else { -1 }
+  claim @budget <= old @budget
+
   change = if is_pending { 1 } else { -1 }
   @is_pending[resin] = is_pending
   @pending_count += change
@@ -58,14 +101,23 @@ fn Search.set_pending(edit self, costs: Costs, resin: Size, is_pending: Bool) {
 
 // Extends the route to all pending resins, or returns false and leaves it as it was.
 fn Search.finish_from(edit self, costs: Costs, resin: Size) -> Bool {
+  proved require @is_sound(costs)
+  claim @budget <= old @budget
+  claim if result { @has_finished(costs, old self, resin) } else { @is_back_at(costs, old self) }
+  claim result or @budget < 0 or is_stuck(costs, resin, old @jobs_left, old @is_pending)
+
   if @pending_count == 0 { return true }
   position = @position(resin)
+  proof position_decides(costs, self, resin, position)
   if @dead_ends.has(position) { return false }
-  if unreached(costs, resin, @jobs_left, edit @budget).any(other => @is_pending[other]) {
+  cut_off = unreached(costs, resin, @jobs_left, edit @budget)
+  if cut_off.any(other => @is_pending[other]) {
+    proof cut_off_is_stuck(costs, resin, @jobs_left, @is_pending, cut_off)
     return false
   }
 
   if @cross_to_pending(costs, resin, []) { return true }
+  prove @budget < 0 or is_stuck(costs, resin, old @jobs_left, old @is_pending)
   @dead_ends.add(position)
   false
 }
@@ -73,6 +125,8 @@ fn Search.finish_from(edit self, costs: Costs, resin: Size) -> Bool {
 // All that decides whether the route can be finished. A resin is a bridge at most once for each
 // pending resin, so any more jobs than that make no difference.
 fn Search.position(self, resin: Size) -> List<Int> {
+  claim @is_position(resin, result)
+
   var position = List.filled_by(@jobs_left.size, other => {
     min(@jobs_left[other], @pending_count) * if @is_pending[other] { -1 } else { 1 }
   })
@@ -85,9 +139,50 @@ fn Search.position(self, resin: Size) -> List<Int> {
 // this crossing. Whatever one of those leads to directly is skipped, since getting there from here
 // would only use up more jobs.
 fn Search.cross_to_pending(edit self, costs: Costs, resin: Size, behind: [Size]) -> Bool {
+  proved require @is_sound(costs) and @pending_count > 0
+  claim @budget <= old @budget
+  claim if result { @has_finished(costs, old self, resin) } else { @is_back_at(costs, old self) }
+  claim result or @budget < 0 or cannot_cross(costs, resin, old @jobs_left, old @is_pending, behind)
+
   @budget -= @jobs_left.size * (1 + behind.size)
+  choices = @choices(costs, resin, behind)
+  for at, next in choices {
+    invariant @is_back_at(costs, old self) and @budget <= old @budget
+    invariant @budget < 0 or every tried in choices[..at] {
+      is_bad_step(costs, resin, old @jobs_left, old @is_pending, behind, tried)
+    }
+
+    if @budget < 0 { return false }
+    if @step_to(costs, resin, behind, next) { return true }
+  }
+
+  proof if @budget >= 0 {
+    no_step_is_left(costs, resin, old @jobs_left, old @is_pending, behind)
+  }
+
+  false
+}
+
+fn Search.choices(self, costs: Costs, resin: Size, behind: [Size]) -> List<Size> {
+  proved require @is_sound(costs)
+  claim every next in result {
+    is_choice(costs, resin, @jobs_left, @is_pending, behind, next)
+  }
+
+  claim every next in 0..@jobs_left.size {
+    if is_choice(costs, resin, @jobs_left, @is_pending, behind, next) { result.has(next) }
+  }
+
   var choices = List<Size>()
   for next, count in @jobs_left {
+    invariant every other in choices {
+      is_choice(costs, resin, @jobs_left, @is_pending, behind, other)
+    }
+
+    invariant every other in 0..next {
+      if is_choice(costs, resin, @jobs_left, @is_pending, behind, other) { choices.has(other) }
+    }
+
     if count == 0 or not costs.allows(resin, next) { continue }
     if next == resin and not @is_pending[next] { continue }
     if not behind.any(earlier => costs.allows(earlier, next)) { choices.push(next) }
@@ -95,38 +190,70 @@ fn Search.cross_to_pending(edit self, costs: Costs, resin: Size, behind: [Size])
 
   // The resin that's hardest to get to later goes first.
   choices.sort_by(next => (not @is_pending[next], @ways_in[next]))
-  for next in choices {
-    if @budget < 0 { return false }
-    @jobs_left[next] -= 1
-    @route.push(next)
-    if @is_pending[next] {
-      @set_pending(costs, next, false)
-      if @finish_from(costs, next) { return true }
-      @set_pending(costs, next, true)
-    } else if @cross_to_pending(costs, next, behind + [resin]) {
-      return true
-    }
+  choices
+}
 
-    _ = @route.pop()
-    @jobs_left[next] += 1
+// Finishes the route by way of `next`, or returns false and leaves it as it was.
+fn Search.step_to(edit self, costs: Costs, resin: Size, behind: [Size], next: Size) -> Bool {
+  proved require @is_sound(costs) and @pending_count > 0
+  proved require is_choice(costs, resin, @jobs_left, @is_pending, behind, next)
+  claim @budget <= old @budget
+  claim if result { @has_finished(costs, old self, resin) } else { @is_back_at(costs, old self) }
+  claim result
+    or @budget < 0
+    or is_bad_step(costs, resin, old @jobs_left, old @is_pending, behind, next)
+
+  was_pending = @is_pending[next]
+  @jobs_left[next] -= 1
+  @route.push(next)
+  if was_pending { @set_pending(costs, next, false) }
+  spec stepped = self
+  is_found = if was_pending {
+    @finish_from(costs, next)
+  } else {
+    @cross_to_pending(costs, next, behind + [resin])
   }
 
+  if is_found {
+    proof one_more_stop(costs, old self, stepped, self, resin, next)
+    return true
+  }
+
+  if was_pending { @set_pending(costs, next, true) }
+  _ = @route.pop()
+  @jobs_left[next] += 1
+  prove @jobs_left == old @jobs_left and @is_pending == old @is_pending and @route == old @route
   false
 }
 
 // Lists the resins with jobs that can't come after `from`, by way of any resins with jobs.
 fn unreached(costs: Costs, from: Size, jobs_left: [Int], edit budget: Int) -> List<Size> {
+  claim is_cut_off(costs, from, jobs_left, result) and budget <= old budget
+
   var remaining = List<Size>(), frontier: List<Size> = [from]
   for resin, count in jobs_left {
+    invariant every other in remaining { other < resin and jobs_left[other] > 0 }
+    invariant every other in 0..resin {
+      if jobs_left[other] > 0 { remaining.has(other) }
+    }
+
     if count > 0 { remaining.push(resin) }
   }
 
   while frontier.pop() is some(resin) {
+    invariant budget <= old budget
+    invariant every other in remaining { other < jobs_left.size and jobs_left[other] > 0 }
+    invariant frontier.has(from) or leads_to_none(costs, from, remaining)
+    invariant every other, count in jobs_left {
+      count <= 0
+        or remaining.has(other)
+        or frontier.has(other)
+        or leads_to_none(costs, other, remaining)
+    }
+
     budget -= remaining.size
-    remaining.retain(next => {
-      if costs.allows(resin, next) { frontier.push(next) }
-      not costs.allows(resin, next)
-    })
+    frontier.append(remaining.filter(next => costs.allows(resin, next)))
+    remaining.retain(next => not costs.allows(resin, next))
   }
 
   remaining
@@ -166,19 +293,57 @@ pub fn bridges(costs: Costs, from: Size, to: Size, spare: [Int], edit budget: In
 
 // An obstacle shows that there's no route, but there may be no route without one.
 pub fn find_obstacle(costs: Costs) -> Obstacle? {
+  claim if result is not none {
+    has_no_route(costs, initial_state.resin, resin_counts(costs, costs.tasks))
+  }
+
   counts = jobs_per_resin(costs)
   var spent = 0
-  if unreached(costs, initial_state.resin, counts, edit spent).first() is some(resin) {
+  unreachable = unreached(costs, initial_state.resin, counts, edit spent)
+  if unreachable.first() is some(resin) {
+    proof unreachable_has_no_route(costs, initial_state.resin, counts, unreachable)
     return :unreachable(costs.resins[resin])
   }
 
-  cut_off =
-    List.filled_by(counts.size, resin => Set.of(unreached(costs, resin, counts, edit spent)))
+  var cut_off = List<Set<Size>>()
+  for resin in 0..counts.size {
+    invariant cut_off.size == resin
+      and every from, others in cut_off { is_cut_off(costs, from, counts, others.keys()) }
+
+    cut_off.push(Set.of(unreached(costs, resin, counts, edit spent)))
+  }
+
   for first, others in cut_off {
     for second in others {
-      if cut_off[second].has(first) { return :exclusive(costs.resins[first], costs.resins[second]) }
+      if not cut_off[second].has(first) { continue }
+      proof exclusive_has_no_route(
+        costs,
+        initial_state.resin,
+        counts,
+        first,
+        others.keys(),
+        second,
+        cut_off[second].keys(),
+      )
+      return :exclusive(costs.resins[first], costs.resins[second])
     }
   }
 
   none
+}
+
+// An allowed order's resins are a route.
+pub proof fn no_route_means_no_order(costs: Costs, order: [Task]) {
+  require has_no_route(costs, initial_state.resin, resin_counts(costs, costs.tasks))
+  require order.size <= costs.tasks.size
+  claim not costs.is_solution(order)
+
+  if costs.is_solution(order) {
+    route = order.map(task => task.state.resin)
+    prove every resin in 0..costs.resins.size {
+      route.count_of(resin) == costs.tasks.count(task => task.state.resin == resin)
+    }
+
+    prove is_route(costs, initial_state.resin, resin_counts(costs, costs.tasks), route)
+  }
 }

@@ -39,7 +39,8 @@ pub fn plan(problem: Problem, effort: Effort = default_effort) -> Plan fails Bad
   claim if succeeds { timeline.is_faithful(problem, result.timeline) }
   claim if succeeds { result.is_optimal == (problem.jobs.size <= 16) }
   claim if succeeds and result.is_optimal { is_the_best(problem, result.timeline) }
-  claim if problem.jobs.size <= 16 and fails NoOrder(_) { has_no_timeline(problem) }
+  claim if fails NoOrder.impossible(_) { has_no_timeline(problem) }
+  claim if fails NoOrder.gave_up { problem.jobs.size > 16 }
   claim if succeeds { matches_plain_orders(problem, result.timeline) }
   claim if succeeds and effort > 0 and problem.jobs.size <= 1000 {
     no_move_is_less_late(problem, result.timeline)
@@ -95,7 +96,7 @@ fn best_timeline(problem: Problem, costs: Costs) -> Timeline {
     timeline.is_faithful(problem, result) and is_the_best(problem, result)
   }
 
-  claim if fails { has_no_timeline(problem) }
+  claim if fails { fails NoOrder.impossible(_) and has_no_timeline(problem) }
 
   best = exact.best_order(costs)
   prove every other: Timeline {
@@ -136,6 +137,10 @@ fn good_timeline(problem: Problem, costs: Costs, effort: Effort) -> Timeline {
     no_move_is_less_late(problem, result)
   }
 
+  claim if fails NoOrder.impossible(_) { has_no_timeline(problem) } by {
+    no_route_carries_over(problem, costs)
+  }
+
   moves_per_round = min(moves_per_job * costs.tasks.size, max_moves_per_round)
   rounds = effort * min_moves_per_effort.ceil_div(moves_per_round)
   order = search.good_order(costs, first_route(costs), rounds, moves_per_round)
@@ -149,6 +154,10 @@ fn good_timeline(problem: Problem, costs: Costs, effort: Effort) -> Timeline {
 }
 
 fn first_route(costs: Costs) -> List<Size> {
+  claim if fails NoOrder.impossible(_) {
+    routes.has_no_route(costs, initial_state.resin, routes.resin_counts(costs, costs.tasks))
+  }
+
   var budget = route_budget + costs.resins.size.pow(3)
   outcome = routes.find(costs, initial_state.resin, routes.jobs_per_resin(costs), edit budget)
   if outcome is :found(route) { return route }

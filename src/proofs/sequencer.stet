@@ -34,3 +34,18 @@ proof fn settling_carries_over(problem: Problem, costs: Costs, order: [Task], pl
     agreement.is_settled_against(problem, costs, order, planned, other, from, to)
   }
 }
+
+proof fn no_route_carries_over(problem: Problem, costs: Costs) {
+  require costs.describes(problem)
+
+  spec has_no_route =
+    routes.has_no_route(costs, initial_state.resin, routes.resin_counts(costs, costs.tasks))
+  claim if has_no_route { has_no_timeline(problem) }
+
+  if has_no_route {
+    prove every other: Timeline { not timeline.is_faithful(problem, other) } by {
+      agreement.is_searchable(problem, costs, other)
+      routes.no_route_means_no_order(costs, agreement.order_of(problem, costs, other))
+    }
+  }
+}
