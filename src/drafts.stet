@@ -1,6 +1,7 @@
 // Builds a first order for a long list. It drafts many quickly, and keeps the best.
 import ./costs { Costs, State, Task, initial_state }
 import ./repair
+import ./routes { serves }
 
 // How many setups are compared to choose the next. It keeps a draft's time linear in the jobs.
 const lookahead = 512
@@ -29,8 +30,8 @@ pub spec fn matches_plain_orders(costs: Costs, order: [Task]) -> Bool {
 }
 
 // The candidates include the jobs as they're listed, so a user's own order is never made worse.
-// `route` is any route from the machine's starting resin.
 pub fn best_draft(costs: Costs, route: [Size]) -> List<Task> {
+  proved require serves(costs, costs.tasks, route)
   claim costs.is_solution(result)
   claim matches_plain_orders(costs, result)
 
@@ -56,6 +57,7 @@ pub fn best_draft(costs: Costs, route: [Size]) -> List<Task> {
 // The draft with the fewest minutes late, however many jobs share them. `tasks` are the problem's,
 // and may have other due dates.
 pub fn least_behind(costs: Costs, tasks: [Task], route: [Size]) -> List<Task> {
+  proved require serves(costs, tasks, route)
   claim is_permutation(result, tasks) and costs.is_allowed(result)
 
   var best = repair.closest_allowed(costs, by_due_date(tasks), route)
@@ -73,6 +75,8 @@ pub fn least_behind(costs: Costs, tasks: [Task], route: [Size]) -> List<Task> {
 // Each draft cuts the jobs, in order of due date, into groups, and saves changeover within a group.
 // Small groups follow the due dates closely and large ones save more time, so all sizes are tried.
 fn each_draft(costs: Costs, tasks: [Task], route: [Size], visit: fn([Task])) {
+  proved require serves(costs, tasks, route)
+
   by_due = by_due_date(tasks)
   var group_size = 1
   loop {
@@ -83,6 +87,7 @@ fn each_draft(costs: Costs, tasks: [Task], route: [Size], visit: fn([Task])) {
 }
 
 fn draft_in_groups(costs: Costs, tasks: [Task], group_size: Int, route: [Size]) -> List<Task> {
+  proved require serves(costs, tasks, route)
   claim is_permutation(result, tasks) and costs.is_allowed(result)
 
   var draft = List<Task>()
@@ -175,6 +180,7 @@ fn kept_tasks(order: [Task], kept: [Kept]) -> List<Task> {
 // longest one so far, if that saves it. The jobs given up go last, with the batches that finish
 // jobs fastest first.
 pub fn with_late_jobs_last(costs: Costs, order: [Task], route: [Size]) -> List<Task> {
+  proved require serves(costs, order, route)
   claim is_permutation(result, order) and costs.is_allowed(result)
 
   var kept = Heap<Kept>(), deferred = List<Task>(), state = initial_state, now = 0

@@ -1,8 +1,9 @@
 // Turns a draft, which may have forbidden transitions, into an allowed order that's close to it.
 part proofs/repair
 
+import ./bugs { ruled_out }
 import ./costs { Costs, Task, initial_state, state_after }
-import ./routes
+import ./routes { is_route }
 
 // How many lookups may be spent on finding new routes. With none left, the order keeps closer to
 // the last route found, and is still allowed.
@@ -19,8 +20,8 @@ type WayOut {
 }
 
 // At each step, takes the draft's earliest job that's allowed next and leaves a way to finish.
-// `route` is any route from the machine's starting resin.
 pub fn closest_allowed(costs: Costs, draft: [Task], route: [Size]) -> List<Task> {
+  proved require routes.serves(costs, draft, route)
   claim is_permutation(result, draft) and costs.is_allowed(result)
   claim if costs.is_allowed(draft) { result == draft }
 
@@ -30,7 +31,7 @@ pub fn closest_allowed(costs: Costs, draft: [Task], route: [Size]) -> List<Task>
 
   var way_out = WayOut {
     route,
-    jobs_left: routes.jobs_per_resin(costs),
+    jobs_left: queues.map(queue => queue.size),
     is_ruled_out: List.filled(costs.resins.size, false),
     budget: base_budget + budget_per_job * draft.size,
   }
@@ -39,19 +40,24 @@ pub fn closest_allowed(costs: Costs, draft: [Task], route: [Size]) -> List<Task>
   while order.size < draft.size {
     invariant costs.is_allowed(order) and resin == state_after(order, initial_state).resin
     invariant holds_the_rest(queues, draft, order) and order.size <= draft.size
+    invariant way_out.jobs_left == queues.map(queue => queue.size)
+      and queues.size == costs.resins.size
+    invariant is_route(costs, resin, way_out.jobs_left, way_out.route)
 
+    proof route_has_a_stop(costs, queues, draft, order, resin, way_out.route)
     var earliest = draft.size
     for next, queue in queues {
       invariant earliest == draft.size
         or (0 <= earliest < draft.size
           and queues[draft[earliest].state.resin].last() == earliest
           and costs.can_follow(resin, draft[earliest].state.resin))
+      invariant next <= way_out.route[0] or earliest < draft.size
 
       if way_out.is_ruled_out[next] and next != way_out.route[0] { continue }
       if queue.last() is some(at) and costs.allows(resin, next) { earliest = min(earliest, at) }
     }
 
-    task = draft.get(earliest) else panic("the route's first stop is always open")
+    task = draft.get(earliest) else ruled_out("the route's first stop is always open")
     if not way_out.try_to_run(costs, task.state.resin) { continue }
     resin = task.state.resin
     proof taking_a_job(queues, draft, order, earliest)
@@ -66,10 +72,15 @@ pub fn closest_allowed(costs: Costs, draft: [Task], route: [Size]) -> List<Task>
 // Each queue has the positions in the draft of one resin's jobs, with the earliest last.
 fn queues_of(costs: Costs, draft: [Task]) -> List<List<Size>> {
   claim result.size == costs.resins.size and holds_the_rest(result, draft, [])
+  claim result.map(queue => queue.size) == routes.resin_counts(costs, draft)
 
   var queues = List.filled(costs.resins.size, List<Size>())
   for at, task in reverse draft {
     invariant queues.size == costs.resins.size and is_queued_by_resin(queues, draft)
+    invariant every resin, queue in queues {
+      queue.size == draft[at..].count(other => other.state.resin == resin)
+    }
+
     invariant every done in at..draft.size { draft[done].state.resin < queues.size }
     invariant every other: Task { queued(queues, draft, other) == draft[at..].count_of(other) }
 
@@ -81,7 +92,19 @@ fn queues_of(costs: Costs, draft: [Task]) -> List<List<Size>> {
 
 // Uses up a job of this resin, or rules the resin out if no way to finish from it is found.
 fn WayOut.try_to_run(edit self, costs: Costs, resin: Size) -> Bool {
+  proved require @jobs_left.size == costs.resins.size
+    and resin < @jobs_left.size
+    and @jobs_left[resin] > 0
+  proved require @route.size > 0 and is_route(costs, @route[0], @jobs_left, @route)
+  claim if result {
+    @jobs_left == (old @jobs_left).with_item_at(resin, (old @jobs_left)[resin] - 1)
+      and is_route(costs, resin, @jobs_left, @route)
+  } else {
+    @jobs_left == old @jobs_left and @route == old @route and resin != @route[0]
+  }
+
   @jobs_left[resin] -= 1
+  prove @jobs_left.with_item_at(resin, @jobs_left[resin] + 1) == old @jobs_left
   if not @reroute(costs, resin) {
     @jobs_left[resin] += 1
     @is_ruled_out[resin] = true
@@ -95,7 +118,15 @@ fn WayOut.try_to_run(edit self, costs: Costs, resin: Size) -> Bool {
 
 // Makes the route start from `resin`, whose job has already been taken from `jobs_left`.
 fn WayOut.reroute(edit self, costs: Costs, resin: Size) -> Bool {
+  proved require @has_just_run(costs, resin)
+  claim if result {
+    is_route(costs, resin, @jobs_left, @route)
+  } else {
+    @route == old @route and resin != @route[0]
+  }
+
   stops = @route.count(stop => stop == resin)
+  prove stops == @route.count_of(resin)
   if @route[0] == resin {
     // A resin keeps its last stop for as long as it has jobs.
     if stops > 1 or @jobs_left[resin] == 0 { _ = @route.remove(0) }
@@ -119,11 +150,25 @@ fn WayOut.reroute(edit self, costs: Costs, resin: Size) -> Bool {
 // Looks for bridges from `resin` back to the route. In a sparse table nearly every step leaves the
 // route, and finding a whole new one each time would soon spend the budget.
 fn WayOut.rejoin(edit self, costs: Costs, resin: Size) -> Bool {
+  proved require @has_just_run(costs, resin)
+  claim if result { is_route(costs, resin, @jobs_left, @route) } else { @route == old @route }
+
   var stops = List.filled(@jobs_left.size, 0), first = 0
-  for stop in @route { stops[stop] += 1 }
+  for at, stop in @route {
+    invariant stops.size == @jobs_left.size
+      and every other, count in stops { count == @route[..at].count_of(other) }
+
+    stops[stop] += 1
+  }
 
   // The route's first stops aren't needed if it comes back to their resins.
   while stops[@route[first]] > 1 {
+    invariant 0 <= first <= @route.size and stops.size == @jobs_left.size
+    invariant every other, count in stops {
+      count == @route[first..].count_of(other)
+        and min(@route.count_of(other), 1) <= count <= @route.count_of(other)
+    }
+
     stops[@route[first]] -= 1
     first += 1
   }

@@ -42,6 +42,22 @@ pub spec fn resin_counts(costs: Costs, tasks: [Task]) -> [Int] {
   range_list(0, costs.resins.size).map(resin => tasks.count(task => task.state.resin == resin))
 }
 
+// It's a route through these tasks' resins, from the machine's starting resin.
+pub spec fn serves(costs: Costs, tasks: [Task], route: [Size]) -> Bool {
+  is_route(costs, initial_state.resin, resin_counts(costs, tasks), route)
+}
+
+pub proof fn serves_any_order(costs: Costs, tasks: [Task], order: [Task], route: [Size]) {
+  about serves(costs, tasks, route), serves(costs, order, route)
+  claim if is_permutation(order, tasks) and serves(costs, tasks, route) {
+    serves(costs, order, route)
+  }
+
+  if is_permutation(order, tasks) {
+    prove resin_counts(costs, order) == resin_counts(costs, tasks)
+  }
+}
+
 pub fn jobs_per_resin(costs: Costs) -> List<Int> {
   claim result == resin_counts(costs, costs.tasks)
 
@@ -261,34 +277,46 @@ fn unreached(costs: Costs, from: Size, jobs_left: [Int], edit budget: Int) -> Li
 
 // Returns the fewest stops that lead from `from` to `to`, using only resins with `spare` jobs.
 pub fn bridges(costs: Costs, from: Size, to: Size, spare: [Int], edit budget: Int) -> List<Size>? {
+  claim if result is some(stops) {
+    is_walk(costs, from, stops + [to])
+      and every stop in stops { stop < spare.size and stops.count_of(stop) <= spare[stop] }
+  }
+
   var remaining = List<Size>()
-  var reached: List<Size> = [from]
-  var came_from = List.filled(spare.size, from)
   for resin, count in spare {
+    invariant every other in remaining { other < resin and other != from and spare[other] > 0 }
+    invariant every other: Size { remaining.count_of(other) <= 1 }
+
     if count > 0 and resin != from { remaining.push(resin) }
   }
 
-  var at = 0
+  // For each resin reached, `came_from` has the position of the one before it.
+  var reached: List<Size> = [from], came_from: List<Size> = [0], at = 0
   while not costs.allows(try reached.get(at), to) {
+    invariant at >= 0 and is_tree(costs, from, reached, came_from)
+    invariant every other in reached[1..] { other < spare.size and spare[other] > 0 }
+    invariant every other in remaining { other < spare.size and spare[other] > 0 }
+    invariant every other: Size { reached.count_of(other) + remaining.count_of(other) <= 1 }
+
     resin = reached[at]
     budget -= remaining.size
-    remaining.retain(next => {
-      if not costs.allows(resin, next) { return true }
-      came_from[next] = resin
-      reached.push(next)
-      false
-    })
-
+    reached.append(remaining.filter(next => costs.allows(resin, next)))
+    came_from.grow_to(reached.size, at)
+    remaining.retain(next => not costs.allows(resin, next))
     at += 1
   }
 
-  var stops = List<Size>(), stop = reached[at]
-  while stop != from {
-    stops.push(stop)
-    stop = came_from[stop]
+  var stops = List<Size>()
+  while at > 0 {
+    invariant 0 <= at < reached.size and is_walk(costs, reached[at], stops + [to])
+    invariant every stop in stops { stop < spare.size and spare[stop] > 0 }
+    invariant every stop: Size { stops.count_of(stop) + reached[..at + 1].count_of(stop) <= 1 }
+
+    stops.insert(0, reached[at])
+    at = came_from[at]
   }
 
-  stops.reversed()
+  stops
 }
 
 // An obstacle shows that there's no route, but there may be no route without one.

@@ -4,6 +4,7 @@ import ./costs { Costs, Task }
 import ./drafts
 import ./problem { max_minutes }
 import ./rescue
+import ./routes
 import ./settle
 
 // The widths of annealing's windows, in jobs. Narrow ones concentrate on a short tight stretch.
@@ -13,9 +14,10 @@ const narrow = 40
 // Looking at a place to rescue a job to is about this much quicker than trying a move.
 const places_per_move = 20
 
-// `route` is any route from the machine's starting resin. A further round never makes it worse.
+// A further round never makes it worse.
 pub fn good_order(costs: Costs, route: [Size], rounds: Int, moves_per_round: Int) -> List<Task> {
   require not costs.tasks.is_empty()
+  proved require routes.serves(costs, costs.tasks, route)
   claim costs.is_solution(result) and drafts.matches_plain_orders(costs, result)
   claim if rounds > 0 and costs.tasks.size <= settle.max_jobs { settle.is_settled(costs, result) }
 
@@ -52,6 +54,7 @@ pub fn good_order(costs: Costs, route: [Size], rounds: Int, moves_per_round: Int
 // Lifts the due date of each job that would be late even if it ran first.
 fn with_reachable_dues(costs: Costs) -> List<Task> {
   claim has_the_same_jobs(costs, result)
+  claim routes.resin_counts(costs, result) == routes.resin_counts(costs, costs.tasks)
 
   costs.tasks.map(task => if task.due < task.run_minutes {
     Task { ..task, due: max_minutes }

@@ -154,6 +154,7 @@ fn good_timeline(problem: Problem, costs: Costs, effort: Effort) -> Timeline {
 }
 
 fn first_route(costs: Costs) -> List<Size> {
+  claim if succeeds { routes.serves(costs, costs.tasks, result) }
   claim if fails NoOrder.impossible(_) {
     routes.has_no_route(costs, initial_state.resin, routes.resin_counts(costs, costs.tasks))
   }

@@ -1,4 +1,4 @@
-// Proves that repairing a draft neither loses nor repeats a job.
+// Proves that repairing a draft neither loses nor repeats a job, and never meets a dead end.
 part of repair
 
 spec fn is_queued_by_resin(queues: [List<Size>], draft: [Task]) -> Bool {
@@ -45,4 +45,34 @@ proof fn nothing_is_left(order: [Task], draft: [Task]) {
     prove draft == draft[..at] + [last] + draft[at + 1..]
     nothing_is_left(order[..order.size - 1], draft[..at] + draft[at + 1..])
   }
+}
+
+// While a job is left, the route goes on to a resin that has one.
+proof fn route_has_a_stop(
+  costs: Costs,
+  queues: [List<Size>],
+  draft: [Task],
+  order: [Task],
+  from: Size,
+  route: [Size],
+) {
+  require holds_the_rest(queues, draft, order), order.size < draft.size
+  require queues.size == costs.resins.size,
+    is_route(costs, from, queues.map(queue => queue.size), route)
+  claim route.size > 0 and route[0] < queues.size and queues[route[0]].size > 0
+  claim is_route(costs, route[0], queues.map(queue => queue.size), route)
+
+  if route.size == 0 {
+    prove every queue in queues { queue.size == 0 }
+    prove is_permutation(order, draft)
+  }
+}
+
+// The route is one for the jobs as they were before one of this resin was taken.
+spec fn WayOut.has_just_run(self, costs: Costs, resin: Size) -> Bool {
+  @jobs_left.size == costs.resins.size
+    and resin < @jobs_left.size
+    and @jobs_left[resin] >= 0
+    and @route.size > 0
+    and is_route(costs, @route[0], @jobs_left.with_item_at(resin, @jobs_left[resin] + 1), @route)
 }

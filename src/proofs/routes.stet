@@ -465,3 +465,11 @@ proof fn no_step_is_left(
     needs_a_good_step(costs, from, jobs_left, is_pending, behind, stops)
   }
 }
+
+// Bridges
+
+spec fn is_tree(costs: Costs, root: Size, reached: [Size], came_from: [Size]) -> Bool {
+  reached.size == came_from.size and reached.first() == root and every at in 1..reached.size {
+    came_from[at] < at and costs.can_follow(reached[came_from[at]], reached[at])
+  }
+}
