@@ -33,6 +33,17 @@ pub type BadInput =
   | no_mold_change_time(from: Text, to: Text)
   | too_long  // The minutes late of all the jobs together might not fit in an Int.
 
+pub spec fn BadInput.is_true_of(self, problem: Problem) -> Bool {
+  match self {
+    :duplicate_job(id) => problem.jobs.count(job => job.id == id) > 1
+    :no_mold_change_time(from, to) => from != to
+      and (from == problem.setup.mold or problem.jobs.any(job => job.mold == from))
+      and problem.jobs.any(job => job.mold == to)
+      and every row, _ in problem.mold_changes { not row.covers(from, to) }
+    :too_long => true  // The limit is only tested.
+  }
+}
+
 // The purge's minutes, or none if the transition is forbidden.
 pub spec fn Costs.purge_minutes(self, from_resin: Int, to_resin: Int) -> Int? {
   try (try @purge_rows.get(from_resin)).get(to_resin)
@@ -79,6 +90,7 @@ pub spec fn Costs.stands_for(self, state: State, mold: Str, resin: Str) -> Bool 
 
 pub fn Costs.new(problem: Problem) -> Costs {
   claim if succeeds { result.describes(problem) }
+  claim if fails BadInput(why) { why.is_true_of(problem) }
 
   var ids = Set<Text>(), molds = Map<Text, Size>(), resins = Map<Text, Size>(), tasks = List<Task>()
   molds[problem.setup.mold] = initial_state.mold
@@ -87,6 +99,15 @@ pub fn Costs.new(problem: Problem) -> Costs {
     invariant is_numbering(molds) and is_numbering(resins)
     invariant molds.get(problem.setup.mold) == 0 and resins.get(problem.setup.resin) == 0
     invariant every done in 0..at { ids.has(problem.jobs[done].id) }
+    invariant every id in ids { problem.jobs[..at].any(earlier => earlier.id == id) }
+    invariant every name, numbered in molds {
+      if numbered == 0 {
+        name == problem.setup.mold
+      } else {
+        problem.jobs.any(other => other.mold == name)
+      }
+    }
+
     invariant problem.jobs[..at].all_distinct(earlier => earlier.id)
     invariant tasks.size == at and every done, task in tasks {
       task.job == done
@@ -142,6 +163,9 @@ fn sums_fit(problem: Problem) -> Bool {
 
 // Fails unless there's a time for every change that some order would need.
 fn mold_table(problem: Problem, molds: [Text]) -> MoldTable {
+  proved require molds.first() == problem.setup.mold and molds.all_distinct(name => name)
+  proved require every at in 1..molds.size { problem.jobs.any(job => job.mold == molds[at]) }
+  claim if fails BadInput(why) { why.is_true_of(problem) }
   claim if succeeds {
     every from in 0..molds.size {
       every to in 0..molds.size {
@@ -172,6 +196,10 @@ fn mold_table(problem: Problem, molds: [Text]) -> MoldTable {
       times.size == molds.size and every to in targets {
         if times[to] is none { gaps_of_row[row].has(to) }
       }
+    }
+
+    invariant every row, gaps in gaps_of_row {
+      every to in gaps { targets.has(to) and table.rows[row][to] is none }
     }
 
     invariant every done, row in table.row_of_mold {

@@ -41,6 +41,7 @@ pub fn plan(problem: Problem, effort: Effort = default_effort) -> Plan fails Bad
   claim if succeeds and result.is_optimal { is_the_best(problem, result.timeline) }
   claim if fails NoOrder.impossible(_) { has_no_timeline(problem) }
   claim if fails NoOrder.gave_up { problem.jobs.size > 16 }
+  claim if fails BadInput(why) { why.is_true_of(problem) }
   claim if succeeds { matches_plain_orders(problem, result.timeline) }
   claim if succeeds and effort > 0 and problem.jobs.size <= 1000 {
     no_move_is_less_late(problem, result.timeline)
