@@ -46,3 +46,33 @@ fn mold_minutes(problem: Problem, from: Str, to: Str) -> Int {
   if best_rank < 0 { panic("the samples give every mold change a time") }
   best
 }
+
+// Asks whether any order is allowed. Only the resins matter to that, so it remembers the resins
+// that were left at each dead end, and can answer for a list that's too long for `best_totals`.
+pub fn has_an_order(problem: Problem) -> Bool {
+  var dead_ends = Set<(Text, List<Text>)>()
+  can_run_all(
+    problem,
+    problem.setup.resin,
+    problem.jobs.map(job => job.resin).sorted(),
+    edit dead_ends,
+  )
+}
+
+fn can_run_all(
+  problem: Problem,
+  resin: Str,
+  left: [Text],
+  edit dead_ends: Set<(Text, List<Text>)>,
+) -> Bool {
+  if left.is_empty() { return true }
+  position: (Text, List<Text>) = (resin, left)
+  if dead_ends.has(position) { return false }
+  for at, next in left {
+    if left[..at].has(next) or purge_minutes(problem, resin, next) is none { continue }
+    if can_run_all(problem, next, left[..at] + left[at + 1..], edit dead_ends) { return true }
+  }
+
+  dead_ends.add(position)
+  false
+}

@@ -1,5 +1,6 @@
+import random
 import ./brute_force { Totals }
-import ./samples { job, random_problem, resin_puzzle, shop }
+import ./samples { allow, job, random_problem, resin_puzzle, shop }
 
 fn Plan.ids(self) -> List<Text> { @timeline.entries.map(entry => entry.job.id) }
 
@@ -60,4 +61,39 @@ test "a short list gets the best of all orders" (seed: Int, size: u8) {
 test "a long list is planned, and isn't called optimal" {
   planned = plan(resin_puzzle("abc".repeat(10), "sa ab bc"), effort: 0)
   expect not planned.is_optimal and planned.totals() == (0, 0, 30)
+}
+
+// 17 to 22 jobs in ten resins. Most transitions go to or from r0, r1 or r2, whose jobs may run out.
+fn sparse_problem(seed: Int) -> Problem {
+  var rng = random.new(seed)
+  var problem =
+    shop(List.filled_by(rng.between(17, 22), at => job("j{at}", "cup", "r{rng.below(10)}")))
+  problem.setup.resin = "r0"
+  for from in 0..10 {
+    for to in 0..10 {
+      share = if (from < 3) != (to < 3) { 0.7 } else { 0.02 }
+      if from != to and rng.chance(share) { allow(edit problem, "r{from}", "r{to}", 10) }
+    }
+  }
+
+  problem
+}
+
+test "a long list is refused just when no order is allowed" {
+  set_time_limit(120s)
+  var planned = 0, with_obstacle = 0, without_obstacle = 0
+  for seed in 0..100 {
+    problem = sparse_problem(seed)
+    _ = plan(problem, effort: 0) catch NoOrder.impossible(obstacle) {
+      expect not brute_force.has_an_order(problem)
+      if obstacle is none { without_obstacle += 1 } else { with_obstacle += 1 }
+      continue
+    }
+
+    expect brute_force.has_an_order(problem)
+    planned += 1
+  }
+
+  // Without an obstacle, the answer rests on the search's shortcuts alone.
+  expect planned >= 10 and with_obstacle >= 10 and without_obstacle >= 10
 }
