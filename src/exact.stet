@@ -122,8 +122,13 @@ fn offer(edit front: List<Prefix>, prefix: Prefix) {
     any kept in front { kept.dominates(earlier) }
   }
 
-  if front.any(kept => kept.dominates(prefix)) { return }
-  front.retain(kept => not prefix.dominates(kept))
+  var replaces_some = false
+  for kept in front {
+    if kept.dominates(prefix) { return }
+    if prefix.dominates(kept) { replaces_some = true }
+  }
+
+  if replaces_some { front.retain(kept => not prefix.dominates(kept)) }
   front.push(prefix)
 }
 
