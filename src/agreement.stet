@@ -31,26 +31,16 @@ pub proof fn scores_agree(problem: Problem, costs: Costs, timeline: Timeline, or
   }
 
   totals_agree(problem.start, costs, entries, order)
-  late = entries.filter(entry => entry.run.end > entry.job.due)
-  prove timeline.late_jobs.map(job => job.minutes_late)
-    == late.map(entry => entry.run.end - entry.job.due)
-  prove timeline.late_jobs.sum(job => job.minutes_late)
-    == late.sum(entry => entry.run.end - entry.job.due)
 }
 
 pub proof fn can_be_laid_out(problem: Problem, costs: Costs, order: [Task]) {
   require costs.describes(problem), costs.is_solution(order)
   claim is_possible(problem, order.map(task => task.job))
 
-  prove every task in order {
-    task.job < costs.tasks.size and task == costs.tasks[task.job]
-  }
-
-  permutation_map(order, costs.tasks, task => Int(task.job))
   prove identical(costs.tasks.map(task => Int(task.job)), range_list(0, problem.jobs.size))
+
   jobs = order.map(task => task.job).map(at => problem.jobs[at])
   prove every at, task in order { costs.stands_for(task.state, jobs[at].mold, jobs[at].resin) }
-  prove has_changeovers(problem, jobs)
 }
 
 spec fn task_of(problem: Problem, costs: Costs, job: Job) -> Task {
@@ -71,11 +61,9 @@ pub proof fn is_searchable(problem: Problem, costs: Costs, timeline: Timeline) {
 
   jobs = timeline.jobs()
   order = order_of(problem, costs, timeline)
-  prove every at, job in problem.jobs { task_of(problem, costs, job) == costs.tasks[at] }
   prove identical(problem.jobs.map(job => task_of(problem, costs, job)), costs.tasks)
   permutation_map(jobs, problem.jobs, job => task_of(problem, costs, job))
   prove every job in jobs { problem.jobs.has(job) }
-  prove shows(problem, costs, timeline.entries, order)
   scores_agree(problem, costs, timeline, order)
 }
 
@@ -95,6 +83,8 @@ pub proof fn matches_a_plain_timeline(
   is_searchable(problem, costs, plain)
   tasks = order_of(problem, costs, plain)
   prove every at, job in problem.jobs { problem.position_of(job) == at }
+
+  // Either plain order of the jobs is the same plain order of the tasks.
   if plain.jobs() == problem.jobs {
     prove tasks == costs.tasks
   } else {
@@ -117,7 +107,6 @@ pub proof fn is_settled_against(
   claim not other.totals().is_less_late_than(costs.totals(order))
 
   is_searchable(problem, costs, other)
-  prove every at, job in problem.jobs { problem.position_of(job) == at }
   prove order_of(problem, costs, settled) == order
   prove order_of(problem, costs, other) == moved(order, from, to)
   prove settle.has_no_better_place(costs, order, from)
@@ -152,7 +141,6 @@ proof fn times_agree(problem: Problem, costs: Costs, entries: [Entry], order: [T
       and entry.run.start
         == entry.mold_change.start + costs.gap(state_before(order, at), order[at].state)
   } by {
-    prove costs.stands_for(state_before(order, at), entry.from.mold, entry.from.resin)
     changeover_agrees(problem, costs, entry, state_before(order, at), order[at].job)
   }
 }
@@ -165,8 +153,6 @@ proof fn changeover_agrees(problem: Problem, costs: Costs, entry: Entry, from: S
   claim entry.run.start == entry.mold_change.start + costs.gap(from, costs.tasks[job].state)
 
   to = costs.tasks[job].state
-  prove costs.stands_for(to, entry.job.mold, entry.job.resin)
-  prove costs.mold_minutes(from.mold, to.mold) == entry.mold_change.end - entry.mold_change.start
   if problem.purges.get(Transition { from: entry.from.resin, to: entry.job.resin }) is some(purge) {
     materials_add_up(
       entry.purge_steps, purge.materials, entry.mold_change.end, entry.resin_load.start,

@@ -56,8 +56,6 @@ pub fn Annealer.sweep(edit self, costs: Costs, edit order: List<Task>, moves: In
   spans = window_spans(order.size, width)
   share = moves / spans.size
   for (from, to) in spans {
-    invariant is_permutation(order, old order) and costs.is_allowed(order)
-
     cap = caps_in_jobs[@rng.below(caps_in_jobs.size)] * @typical_job
     var window = Window.new(costs, order, from, to, cap)
     original = window.score
@@ -76,8 +74,6 @@ pub fn Annealer.catch_up(edit self, costs: Costs, edit order: List<Task>, moves:
   spans = window_spans(order.size, width)
   var unspent = moves
   for index, (from, to) in spans {
-    invariant is_permutation(order, old order) and costs.is_allowed(order)
-
     var window = Window.new(costs, order, from, to, cap: 0)
     if window.lateness.all(minutes => minutes <= 0) { continue }
 

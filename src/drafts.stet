@@ -38,8 +38,6 @@ pub fn best_draft(costs: Costs, route: [Size]) -> List<Task> {
   by_due = by_due_date(costs.tasks)
   prove every plain: List<Task> {
     if is_permutation(plain, costs.tasks) and is_by_due_date(plain) { plain == by_due }
-  } by {
-    permutation_sorted(by_due, plain, (task, other) => is_due_before(task, other))
   }
 
   var best = repair.closest_allowed(costs, by_due, route)
@@ -63,8 +61,6 @@ pub fn least_behind(costs: Costs, tasks: [Task], route: [Size]) -> List<Task> {
   var best = repair.closest_allowed(costs, by_due_date(tasks), route)
   var least = costs.allowed_score(best).minutes_late
   each_draft(costs, tasks, route, draft => {
-    invariant is_permutation(best, tasks) and costs.is_allowed(best)
-
     minutes_late = costs.allowed_score(draft).minutes_late
     if minutes_late < least { (best, least) = (draft, minutes_late) }
   })
@@ -205,6 +201,13 @@ pub fn with_late_jobs_last(costs: Costs, order: [Task], route: [Size]) -> List<T
 
       dropped = kept.pop(is_longer) else panic("the heap has a longest job")
       deferred.push(order[dropped.at])
+
+      // The dropped job has only changed sides.
+      prove every other: Task {
+        kept.items().count(job => order.get(job.at) == other) + deferred.count_of(other)
+          == order[..at].count_of(other)
+      }
+
       end -= longest
     }
 

@@ -26,12 +26,10 @@ pub fn best_order(costs: Costs) -> List<Task>? {
   empty = Prefix { score: Score {}, end: 0, state: initial_state, jobs: [0; max_jobs], size: 0 }
   var kept: List<List<Prefix>> = [[empty]]
   all = (1 << costs.tasks.size) - 1
-  proof empty_is_kept(costs, kept)
   for done in 1..all + 1 {
     invariant kept.size == done and is_filled(costs, kept)
 
     prefixes = prefixes_of(costs, kept, done)
-    proof stays_filled(costs, kept, prefixes)
     kept.push(prefixes)
   }
 
@@ -47,7 +45,6 @@ pub fn best_order(costs: Costs) -> List<Task>? {
   best = try best_of(kept[all])
   order = best.jobs[..best.size].map(job => costs.tasks[job])
   prove order == best.order(costs)
-  proof all_jobs(costs, order)
   order
 }
 
@@ -64,14 +61,8 @@ fn prefixes_of(costs: Costs, kept: [List<Prefix>], done: Int) -> List<Prefix> {
   var prefixes = List<Prefix>()
   for job, last in costs.tasks {
     invariant every prefix in prefixes { prefix.is_true(costs, done) }
-    invariant every tried in 0..job {
-      if has(done, tried) {
-        extends_all(costs, kept[without(done, tried)], costs.tasks[tried], prefixes)
-      }
-    }
 
     if not has(done, job) { continue }
-    prove every shorter in kept[without(done, job)] { shorter.is_true(costs, without(done, job)) }
     prefixes.append(ending_with(costs, kept[done - (1 << job)], last, proof_only(done)))
   }
 
@@ -88,7 +79,7 @@ fn ending_with(costs: Costs, shorter: [Prefix], last: Task, done: ProofOnly<Int>
 
   var front = List<Prefix>()
   for at, prefix in shorter {
-    invariant every longer in front { longer.is_true(costs, done) and longer.state == last.state }
+    // Each extension so far is in the front, or one that's as good is.
     invariant extends_all(costs, shorter[..at], last, front)
 
     changeover = costs.changeover(prefix.state, last.state) else continue

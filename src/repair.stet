@@ -39,9 +39,10 @@ pub fn closest_allowed(costs: Costs, draft: [Task], route: [Size]) -> List<Task>
   var order = List<Task>(), resin = initial_state.resin
   while order.size < draft.size {
     invariant costs.is_allowed(order) and resin == state_after(order, initial_state).resin
-    invariant holds_the_rest(queues, draft, order) and order.size <= draft.size
     invariant way_out.jobs_left == queues.map(queue => queue.size)
       and queues.size == costs.resins.size
+
+    // There's always a way to finish, so some job can run next.
     invariant is_route(costs, resin, way_out.jobs_left, way_out.route)
 
     proof route_has_a_stop(costs, queues, draft, order, resin, way_out.route)
@@ -76,12 +77,10 @@ fn queues_of(costs: Costs, draft: [Task]) -> List<List<Size>> {
 
   var queues = List.filled(costs.resins.size, List<Size>())
   for at, task in reverse draft {
-    invariant queues.size == costs.resins.size and is_queued_by_resin(queues, draft)
     invariant every resin, queue in queues {
       queue.size == draft[at..].count(other => other.state.resin == resin)
     }
 
-    invariant every done in at..draft.size { draft[done].state.resin < queues.size }
     invariant every other: Task { queued(queues, draft, other) == draft[at..].count_of(other) }
 
     queues[task.state.resin].push(at)
@@ -104,7 +103,6 @@ fn WayOut.try_to_run(edit self, costs: Costs, resin: Size) -> Bool {
   }
 
   @jobs_left[resin] -= 1
-  prove @jobs_left.with_item_at(resin, @jobs_left[resin] + 1) == old @jobs_left
   if not @reroute(costs, resin) {
     @jobs_left[resin] += 1
     @is_ruled_out[resin] = true
@@ -126,7 +124,6 @@ fn WayOut.reroute(edit self, costs: Costs, resin: Size) -> Bool {
   }
 
   stops = @route.count(stop => stop == resin)
-  prove stops == @route.count_of(resin)
   if @route[0] == resin {
     // A resin keeps its last stop for as long as it has jobs.
     if stops > 1 or @jobs_left[resin] == 0 { _ = @route.remove(0) }
@@ -163,7 +160,6 @@ fn WayOut.rejoin(edit self, costs: Costs, resin: Size) -> Bool {
 
   // The route's first stops aren't needed if it comes back to their resins.
   while stops[@route[first]] > 1 {
-    invariant 0 <= first <= @route.size and stops.size == @jobs_left.size
     invariant every other, count in stops {
       count == @route[first..].count_of(other)
         and min(@route.count_of(other), 1) <= count <= @route.count_of(other)

@@ -14,12 +14,8 @@ pub fn pull_forward(costs: Costs, edit order: List<Task>, budget: Int) {
 
   // Jobs that can be on time get the slack first.
   for must_be_on_time in [true, false] {
-    invariant window.is_on(costs, order, 0, order.size)
-
     var unspent = budget / 2
     for at in 0..order.size {
-      invariant window.is_on(costs, order, 0, order.size)
-
       if unspent <= 0 { break }
       if window.lateness[at] <= 0 { continue }
       unspent -= order.size
@@ -40,8 +36,6 @@ fn best_move(costs: Costs, window: Window, at: Size, must_be_on_time: Bool) -> M
 
   var best: Move? = none, best_estimate = Score {}, slack = Int.max_value(), late_passed = 0
   for place in reverse 0..at {
-    invariant if best is some(move) { window.allows(costs, move) }
-
     passed = window.lateness[place]
     if passed > 0 { late_passed += 1 } else { slack = min(slack, -passed) }
 

@@ -52,21 +52,13 @@ pub proof fn serves_any_order(costs: Costs, tasks: [Task], order: [Task], route:
   claim if is_permutation(order, tasks) and serves(costs, tasks, route) {
     serves(costs, order, route)
   }
-
-  if is_permutation(order, tasks) {
-    prove resin_counts(costs, order) == resin_counts(costs, tasks)
-  }
 }
 
 pub fn jobs_per_resin(costs: Costs) -> List<Int> {
   claim result == resin_counts(costs, costs.tasks)
 
   var counts = List.filled(costs.resins.size, 0)
-  for at, task in costs.tasks {
-    invariant counts == resin_counts(costs, costs.tasks[..at])
-
-    counts[task.state.resin] += 1
-  }
+  for task in costs.tasks { counts[task.state.resin] += 1 }
 
   counts
 }
@@ -86,7 +78,6 @@ pub fn find(costs: Costs, from: Size, jobs_left: [Int], edit budget: Int) -> Out
   }
 
   for resin, count in jobs_left {
-    invariant search.is_sound(costs) and search.jobs_left == jobs_left and search.route.size == 0
     invariant every other, is_pending in search.is_pending {
       is_pending == (other < resin and jobs_left[other] > 0)
     }
@@ -94,7 +85,6 @@ pub fn find(costs: Costs, from: Size, jobs_left: [Int], edit budget: Int) -> Out
     if count > 0 { search.set_pending(costs, resin, true) }
   }
 
-  proof routes_finish(costs, from, jobs_left, search.is_pending)
   is_found = search.finish_from(costs, from)
   budget = search.budget
   if is_found { :found(search.route) } else if budget < 0 { :gave_up } else { :impossible }
@@ -133,7 +123,6 @@ fn Search.finish_from(edit self, costs: Costs, resin: Size) -> Bool {
   }
 
   if @cross_to_pending(costs, resin, []) { return true }
-  prove @budget < 0 or is_stuck(costs, resin, old @jobs_left, old @is_pending)
   @dead_ends.add(position)
   false
 }
@@ -191,10 +180,6 @@ fn Search.choices(self, costs: Costs, resin: Size, behind: [Size]) -> List<Size>
 
   var choices = List<Size>()
   for next, count in @jobs_left {
-    invariant every other in choices {
-      is_choice(costs, resin, @jobs_left, @is_pending, behind, other)
-    }
-
     invariant every other in 0..next {
       if is_choice(costs, resin, @jobs_left, @is_pending, behind, other) { choices.has(other) }
     }
@@ -238,7 +223,6 @@ fn Search.step_to(edit self, costs: Costs, resin: Size, behind: [Size], next: Si
   if was_pending { @set_pending(costs, next, true) }
   _ = @route.pop()
   @jobs_left[next] += 1
-  prove @jobs_left == old @jobs_left and @is_pending == old @is_pending and @route == old @route
   false
 }
 
@@ -284,9 +268,6 @@ pub fn bridges(costs: Costs, from: Size, to: Size, spare: [Int], edit budget: In
 
   var remaining = List<Size>()
   for resin, count in spare {
-    invariant every other in remaining { other < resin and other != from and spare[other] > 0 }
-    invariant every other: Size { remaining.count_of(other) <= 1 }
-
     if count > 0 and resin != from { remaining.push(resin) }
   }
 
@@ -309,7 +290,6 @@ pub fn bridges(costs: Costs, from: Size, to: Size, spare: [Int], edit budget: In
   var stops = List<Size>()
   while at > 0 {
     invariant 0 <= at < reached.size and is_walk(costs, reached[at], stops + [to])
-    invariant every stop in stops { stop < spare.size and spare[stop] > 0 }
     invariant every stop: Size { stops.count_of(stop) + reached[..at + 1].count_of(stop) <= 1 }
 
     stops.insert(0, reached[at])

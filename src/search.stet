@@ -79,7 +79,6 @@ fn with_real_dues(costs: Costs, order: [Task], tasks: ProofOnly<List<Task>>) -> 
     task.job < costs.tasks.size and task.state == costs.tasks[task.job].state
   }
 
-  proof permutation_map(order, tasks, task => costs.tasks[task.job])
   prove identical(tasks.map(task => costs.tasks[task.job]), costs.tasks)
   order.map(task => costs.tasks[task.job])
 }

@@ -43,14 +43,13 @@ pub fn settle(costs: Costs, edit order: List<Task>) {
 
   var window = Window.new(costs, order, 0, order.size, cap: 0), has_moved = true
   while has_moved and window.lateness.any(minutes => minutes > 0) {
-    invariant window.is_on(costs, order, 0, order.size) and window.is_whole(costs)
     invariant not costs.totals(order).beats(costs.totals(window.tasks))
+
+    // A pass that moves nothing has tried every job in the order as it stands.
     invariant has_moved or is_settled(costs, window.tasks)
 
     has_moved = false
     for from in 0..order.size {
-      invariant window.is_on(costs, order, 0, order.size) and window.is_whole(costs)
-      invariant not costs.totals(order).beats(costs.totals(window.tasks))
       invariant has_moved
         or every tried in 0..from { has_no_better_place(costs, window.tasks, tried) }
 
@@ -79,7 +78,6 @@ fn best_move(costs: Costs, window: Window, from: Size) -> Move? {
   var best: Move? = none, best_change = Score {}, passed = Summary {}
   for to in reverse 0..from {
     invariant if best is some(move) { helps(costs, window, move) } else { best_change == Score {} }
-    invariant passed.describes(lateness[to..from])
     invariant best is not none or every tried in to..from {
       not is_less_late(costs, moved(window.tasks, from, tried), window.tasks)
     }
@@ -91,11 +89,9 @@ fn best_move(costs: Costs, window: Window, from: Size) -> Move? {
     if change.is_better_than(best_change) { (best, best_change) = (move, change) }
   }
 
-  prove moved(window.tasks, from, from) == window.tasks
   passed = Summary {}
   for to in from + 1..lateness.size {
     invariant if best is some(move) { helps(costs, window, move) } else { best_change == Score {} }
-    invariant passed.describes(lateness[from + 1..to])
     invariant best is not none or every tried in 0..to {
       not is_less_late(costs, moved(window.tasks, from, tried), window.tasks)
     }
@@ -174,12 +170,7 @@ fn suffix_summaries(lateness: [Int]) -> List<Summary> {
   claim every at, summary in result { summary.describes(lateness[at..]) }
 
   var summaries = List.filled(lateness.size + 1, Summary {})
-  for at, minutes in reverse lateness {
-    invariant summaries.size == lateness.size + 1
-    invariant every done in at..summaries.size { summaries[done].describes(lateness[done..]) }
-
-    summaries[at] = summaries[at + 1].with_job(minutes)
-  }
+  for at, minutes in reverse lateness { summaries[at] = summaries[at + 1].with_job(minutes) }
 
   summaries
 }

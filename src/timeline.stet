@@ -146,14 +146,12 @@ fn jobs_in_order(jobs: [Job], order: [Int]) -> List<Job> {
 
   positions = List.filled_by(jobs.size, at => at)
   sorted = order.sorted()
-  prove identical(positions, range_list(0, jobs.size))
   proof if is_permutation(order, positions) {
     permutation_sorted(sorted, positions, (a, b) => a < b)
   }
 
   if sorted != positions { fail BadOrder.not_each_job_once }
   proof permutation_map(order, positions, at => jobs[at])
-  prove identical(positions.map(at => jobs[at]), jobs)
   order.map(at => jobs[at])
 }
 

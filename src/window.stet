@@ -108,10 +108,7 @@ pub fn Window.write_back(self, costs: Costs, edit order: List<Task>, from: Size,
   proved require costs.is_allowed(order) and @is_on(costs, order, from, to)
   claim is_permutation(order, old order) and costs.is_allowed(order)
 
-  proof splice(costs, self, order, from, to)
-  spec spliced = order[..from] + @tasks + order[to..]
   order[from..to].copy_from(@tasks)
-  prove order == spliced
 }
 
 fn Tail.new(costs: Costs, tasks: [Task]) -> Tail {
@@ -193,11 +190,9 @@ pub fn Window.apply(edit self, costs: Costs, move: Move) {
   claim @tasks == move.applied_to(old @tasks) and @rearranges(costs, old self)
   claim if (old self).is_whole(costs) { @is_whole(costs) }
 
-  proof keeps_the_jobs(move, @tasks)
   Move { a, b, c, d } = move
   @tasks[a..d].rotate_left(c - a)
   @tasks[a + d - c..d].rotate_left(b - a)
-  prove @tasks == move.applied_to(old @tasks)
   @refresh(costs)
 }
 
@@ -225,9 +220,7 @@ pub spec fn Shifts.applied_to(self, lateness: [Int], move: Move) -> [Int] {
 // Returns none if the move makes a forbidden transition.
 pub fn Window.shifts(self, costs: Costs, move: Move) -> Shifts? {
   proved require @is_allowed(costs)
-  claim if move.d <= @tasks.size { (result is not none) == @allows(costs, move) } by {
-    if move.d <= @tasks.size { only_the_joints_matter(costs, self, move) }
-  }
+  claim if move.d <= @tasks.size { (result is not none) == @allows(costs, move) }
 
   claim if result is not none { move.d <= @tasks.size }
   claim if @is_whole(costs) and result is some(shifts) {

@@ -83,19 +83,6 @@ spec fn is_filled(costs: Costs, kept: [List<Prefix>]) -> Bool {
     and every set in 1..kept.size { tries_each_last_job(costs, kept, set, kept[set]) }
 }
 
-proof fn empty_is_kept(costs: Costs, kept: [List<Prefix>]) {
-  require kept.size == 1, kept[0].size == 1
-  require kept[0][0].size == 0, kept[0][0].end == 0, kept[0][0].state == initial_state
-  require kept[0][0].score.totals() == Totals {}
-  claim is_filled(costs, kept)
-}
-
-proof fn stays_filled(costs: Costs, kept: [List<Prefix>], prefixes: List<Prefix>) {
-  require is_filled(costs, kept), tries_each_last_job(costs, kept, kept.size, prefixes)
-  require every prefix in prefixes { prefix.is_true(costs, kept.size) }
-  claim is_filled(costs, kept + [prefixes])
-}
-
 proof fn extension_is_true(costs: Costs, prefix: Prefix, longer: Prefix, last: Task, set: Int) {
   require costs.tasks.size <= max_jobs, 0 <= set < 1 << max_jobs
   require costs.tasks.has(last), has(set, last.job), prefix.is_true(costs, without(set, last.job))
@@ -111,10 +98,7 @@ proof fn extension_is_true(costs: Costs, prefix: Prefix, longer: Prefix, last: T
   claim longer.is_true(costs, set)
 
   without_clears_one_bit(set, last.job)
-  unfold prefix.is_true(costs, without(set, last.job))
   prove longer.order(costs) == prefix.order(costs) + [last]
-  prove runs_set(costs, longer.order(costs), set)
-  unfold longer.is_true(costs, set)
 }
 
 proof fn offer_loses_nothing(
@@ -154,11 +138,9 @@ proof fn nothing_better_is_lost(costs: Costs, kept: [List<Prefix>], order: [Task
     prove costs.tasks[last.job] == last and has(set, last.job)
     without_clears_one_bit(set, last.job)
     smaller = without(set, last.job)
-    prove runs_set(costs, before, smaller)
     nothing_better_is_lost(costs, kept, before, smaller)
     prove extends_all(costs, kept[smaller], last, kept[set])
     if kept[smaller].first_where(prefix => prefix.is_as_good_as(costs, before)) is some(shorter) {
-      prove costs.can_follow(shorter.state.resin, last.state.resin)
       if kept[set].first_where(prefix => prefix.matches_extension(costs, shorter, last))
           is some(longer) {
         prove longer.is_as_good_as(costs, order)
@@ -169,15 +151,9 @@ proof fn nothing_better_is_lost(costs: Costs, kept: [List<Prefix>], order: [Task
   }
 }
 
-proof fn full_set_has_all(count: Int) {
-  require 0 <= count <= max_jobs
-  claim every job in 0..16 { has((1 << count) - 1, job) == (job < count) } by bits
-}
-
 proof fn all_jobs(costs: Costs, order: [Task]) {
   require costs.tasks.size <= max_jobs
   claim runs_set(costs, order, (1 << costs.tasks.size) - 1) == is_permutation(order, costs.tasks)
 
-  full_set_has_all(costs.tasks.size)
   prove every task in costs.tasks { costs.tasks.count_of(task) == 1 }
 }

@@ -40,9 +40,7 @@ proof fn nothing_is_left(order: [Task], draft: [Task]) {
   claim is_permutation(order, draft)
 
   if order.last() is some(last) {
-    prove draft.has(last)
     at = draft.find(last) else 0
-    prove draft == draft[..at] + [last] + draft[at + 1..]
     nothing_is_left(order[..order.size - 1], draft[..at] + draft[at + 1..])
   }
 }
@@ -62,10 +60,7 @@ proof fn route_has_a_stop(
   claim route.size > 0 and route[0] < queues.size and queues[route[0]].size > 0
   claim is_route(costs, route[0], queues.map(queue => queue.size), route)
 
-  if route.size == 0 {
-    prove every queue in queues { queue.size == 0 }
-    prove is_permutation(order, draft)
-  }
+  if route.size == 0 { prove is_permutation(order, draft) }
 }
 
 // The route is one for the jobs as they were before one of this resin was taken.

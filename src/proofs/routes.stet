@@ -26,14 +26,6 @@ spec fn is_stuck(costs: Costs, from: Int, jobs_left: [Int], is_pending: [Bool]) 
   every stops: List<Size> { not finishes(costs, from, jobs_left, is_pending, stops) }
 }
 
-proof fn routes_finish(costs: Costs, from: Int, jobs_left: [Int], is_pending: [Bool]) {
-  require is_pending.size == jobs_left.size
-  require every resin, count in jobs_left { is_pending[resin] == (count > 0) }
-  claim every route: List<Size> {
-    is_route(costs, from, jobs_left, route) == finishes(costs, from, jobs_left, is_pending, route)
-  }
-}
-
 spec fn Search.is_sound(self, costs: Costs) -> Bool {
   @is_pending.size == @jobs_left.size
     and every resin, count in @jobs_left { count >= Int(@is_pending[resin]) }
@@ -67,8 +59,6 @@ proof fn one_more_stop(
   require stepped.is_pending == before.is_pending.with_item_at(next, false)
   require after.has_finished(costs, stepped, next)
   claim after.has_finished(costs, before, from)
-
-  prove after.route[before.route.size..] == [next] + after.route[stepped.route.size..]
 }
 
 // Resins that are cut off
@@ -118,7 +108,6 @@ proof fn unreachable_has_no_route(costs: Costs, from: Int, jobs_left: [Int], res
 
   prove every route: List<Size> { not is_route(costs, from, jobs_left, route) } by {
     stays_outside(costs, from, jobs_left, resins, route)
-    prove route.has(resins[0])
   }
 }
 
@@ -137,18 +126,14 @@ proof fn exclusive_has_no_route(
   require is_cut_off(costs, second, jobs_left, not_after_second), not_after_second.has(first)
   claim has_no_route(costs, from, jobs_left)
 
-  prove costs.can_follow(first, first)
   prove every route: List<Size> { not is_route(costs, from, jobs_left, route) } by {
     prove route.has(first) and route.has(second)
-    prove every stop in route { jobs_left[stop] > 0 }
     at_first = route.find(first) else 0
     at_second = route.find(second) else 0
     if at_first < at_second {
       stays_outside(costs, first, jobs_left, not_after_first, route[at_first + 1..])
-      prove route[at_first + 1..][at_second - at_first - 1] == second
     } else {
       stays_outside(costs, second, jobs_left, not_after_second, route[at_second + 1..])
-      prove route[at_second + 1..][at_first - at_second - 1] == first
     }
   }
 }
@@ -224,7 +209,6 @@ proof fn trimming_loses_nothing(costs: Costs, from: Int, is_pending: [Bool], sto
 
   if stops.size > 0 and is_pending.count_of(true) > 0 {
     first = stops[0]
-    prove stops == [first] + stops[1..]
     if is_pending.get(first) == true {
       fewer = is_pending.with_item_at(first, false)
       trimming_loses_nothing(costs, first, fewer, stops[1..])
@@ -282,20 +266,14 @@ proof fn dropping_a_loop(
 
   at = short.find(first) else 0
   prove short.has(first) and has_no_pending(is_pending, short[..at])
-  prove short == short[..at] + short[at..]
-  prove visits_all(is_pending, short[at..])
   prove every resin in short[at..] {
     if short[at..].count_of(resin) == is_pending.count_of(true) {
       has_no_pending(is_pending, short[at..][..short[at..].find(resin) else 0])
     }
   } by {
     prove short.count_of(resin) == short[..at].count_of(resin) + short[at..].count_of(resin)
-    prove not short[..at].has(resin)
     prove (short.find(resin) else 0) == at + (short[at..].find(resin) else 0)
-    prove has_no_pending(is_pending, short[..short.find(resin) else 0])
   }
-
-  prove is_lean(is_pending, short[at..])
 }
 
 proof fn position_decides(costs: Costs, search: Search, resin: Int, position: [Int]) {
@@ -306,9 +284,6 @@ proof fn position_decides(costs: Costs, search: Search, resin: Int, position: [I
   capped = counts.map(count => max(count, -count))
   prove counts.map(count => count < 0) == search.is_pending
   prove every other, count in search.jobs_left { capped[other] == min(count, search.pending_count) }
-  prove is_dead(costs, position) == is_stuck(costs, resin, capped, search.is_pending) by {
-    unfold is_dead(costs, position)
-  }
 
   if is_stuck(costs, resin, capped, search.is_pending) {
     prove every stops: List<Size> {
@@ -316,12 +291,6 @@ proof fn position_decides(costs: Costs, search: Search, resin: Int, position: [I
     } by {
       trimming_loses_nothing(costs, resin, search.is_pending, stops)
       prove finishes(costs, resin, capped, search.is_pending, trimmed(search.is_pending, stops))
-    }
-  } else {
-    prove every stops: List<Size> {
-      if finishes(costs, resin, capped, search.is_pending, stops) {
-        finishes(costs, resin, search.jobs_left, search.is_pending, stops)
-      }
     }
   }
 }
@@ -404,40 +373,28 @@ proof fn needs_a_good_step(
 
   decreases stops.size
 
-  prove stops.size > 0
-
   next = stops[0]
   rest = stops[1..]
-  prove stops == [next] + rest
   prove has_no_pending(is_pending, stops[..0]) and is_new(costs, behind, next)
   fewer = jobs_left.with_item_at(next, jobs_left[next] - 1)
   if is_pending[next] {
     prove finishes(costs, next, fewer, is_pending.with_item_at(next, false), rest)
-    prove is_choice(costs, from, jobs_left, is_pending, behind, next)
   } else if range_list(1, stops.size).first_where(
     at => has_no_pending(is_pending, stops[..at]) and costs.can_follow(from, stops[at])
   ) is some(at) {
-    prove stops == stops[..at] + stops[at..]
+    // The stops that are left out have no pending resin, so the others still finish.
     prove finishes(costs, from, jobs_left, is_pending, stops[at..])
-    prove every later, stop in stops[at..] {
-      if has_no_pending(is_pending, stops[at..][..later]) { is_new(costs, behind, stop) }
-    } by {
-      prove has_no_pending(is_pending, stops[..at + later])
-    }
-
     needs_a_good_step(costs, from, jobs_left, is_pending, behind, stops[at..])
   } else {
     prove finishes(costs, next, fewer, is_pending, rest)
     prove every at, stop in rest {
       if has_no_pending(is_pending, rest[..at]) { is_new(costs, behind + [from], stop) }
-    } by {
-      prove has_no_pending(is_pending, stops[..at + 1]) and range_list(1, stops.size)[at] == at + 1
     }
 
+    // The next stop is new from here too, so this one isn't `from` again, and is a choice.
     prove rest.size > 0
       and has_no_pending(is_pending, rest[..0])
       and is_new(costs, behind + [from], rest[0])
-    prove is_choice(costs, from, jobs_left, is_pending, behind, next)
     prove not cannot_cross(costs, next, fewer, is_pending, behind + [from])
   }
 }
