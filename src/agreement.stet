@@ -67,18 +67,12 @@ pub proof fn is_searchable(problem: Problem, costs: Costs, timeline: Timeline) {
   scores_agree(problem, costs, timeline, order)
 }
 
-// An order that's no worse than the plain orders of the tasks is no worse than their timelines.
-pub proof fn matches_a_plain_timeline(
-  problem: Problem,
-  costs: Costs,
-  order: [Task],
-  plain: Timeline,
-) {
-  require costs.describes(problem),
-    is_faithful(problem, plain),
-    drafts.matches_plain_orders(costs, order)
+// A timeline of the jobs as they're listed, or by due date, is an order that the search tries.
+pub proof fn is_plain_order(problem: Problem, costs: Costs, plain: Timeline) {
+  require costs.describes(problem), is_faithful(problem, plain)
   require plain.jobs() == problem.jobs or problem.is_by_due_date(plain.jobs())
-  claim not plain.totals().beats(costs.totals(order))
+  claim drafts.is_plain(costs, order_of(problem, costs, plain))
+  claim costs.totals(order_of(problem, costs, plain)) == plain.totals()
 
   is_searchable(problem, costs, plain)
   tasks = order_of(problem, costs, plain)

@@ -20,13 +20,32 @@ pub spec fn is_by_due_date(order: [Task]) -> Bool {
   every at in 1..order.size { is_due_before(order[at - 1], order[at]) }
 }
 
-// Neither the jobs as they're listed nor by due date is a better order, where those are allowed.
+// The order is allowed, and has the jobs as they're listed or by due date.
+pub spec fn is_plain(costs: Costs, order: [Task]) -> Bool {
+  costs.is_solution(order) and (order == costs.tasks or is_by_due_date(order))
+}
+
 pub spec fn matches_plain_orders(costs: Costs, order: [Task]) -> Bool {
   every plain: List<Task> {
-    if costs.is_solution(plain) and (plain == costs.tasks or is_by_due_date(plain)) {
-      not costs.totals(plain).beats(costs.totals(order))
-    }
+    if is_plain(costs, plain) { not costs.totals(plain).beats(costs.totals(order)) }
   }
+}
+
+pub spec fn has_no_plain_order(costs: Costs) -> Bool {
+  every order: List<Task> { not is_plain(costs, order) }
+}
+
+// The jobs as they're listed, or else by due date. Returns none if neither is allowed.
+pub fn plain_order(costs: Costs) -> List<Task>? {
+  claim if result is some(order) { costs.is_solution(order) } else { has_no_plain_order(costs) }
+
+  if costs.score(costs.tasks) is not none { return costs.tasks }
+  by_due = by_due_date(costs.tasks)
+  prove every plain: List<Task> {
+    if is_permutation(plain, costs.tasks) and is_by_due_date(plain) { plain == by_due }
+  }
+
+  if costs.score(by_due) is not none { by_due } else { none }
 }
 
 // The candidates include the jobs as they're listed, so a user's own order is never made worse.

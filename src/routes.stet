@@ -341,17 +341,28 @@ pub fn find_obstacle(costs: Costs) -> Obstacle? {
 }
 
 // An allowed order's resins are a route.
+pub fn route_of(costs: Costs, order: [Task]) -> List<Size> {
+  proved require costs.is_solution(order)
+  claim serves(costs, costs.tasks, result)
+
+  proof resins_are_a_route(costs, order)
+  order.map(task => task.state.resin)
+}
+
+pub proof fn resins_are_a_route(costs: Costs, order: [Task]) {
+  require costs.is_solution(order)
+  claim serves(costs, costs.tasks, order.map(task => task.state.resin))
+
+  route = order.map(task => task.state.resin)
+  prove every resin in 0..costs.resins.size {
+    route.count_of(resin) == costs.tasks.count(task => task.state.resin == resin)
+  }
+}
+
 pub proof fn no_route_means_no_order(costs: Costs, order: [Task]) {
   require has_no_route(costs, initial_state.resin, resin_counts(costs, costs.tasks))
   require order.size <= costs.tasks.size
   claim not costs.is_solution(order)
 
-  if costs.is_solution(order) {
-    route = order.map(task => task.state.resin)
-    prove every resin in 0..costs.resins.size {
-      route.count_of(resin) == costs.tasks.count(task => task.state.resin == resin)
-    }
-
-    prove is_route(costs, initial_state.resin, resin_counts(costs, costs.tasks), route)
-  }
+  if costs.is_solution(order) { resins_are_a_route(costs, order) }
 }

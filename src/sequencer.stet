@@ -40,7 +40,7 @@ pub fn plan(problem: Problem, effort: Effort = default_effort) -> Plan fails Bad
   claim if succeeds { result.is_optimal == (problem.jobs.size <= 16) }
   claim if succeeds and result.is_optimal { is_the_best(problem, result.timeline) }
   claim if fails NoOrder.impossible(_) { has_no_timeline(problem) }
-  claim if fails NoOrder.gave_up { problem.jobs.size > 16 }
+  claim if fails NoOrder.gave_up { problem.jobs.size > 16 and has_no_plain_timeline(problem) }
   claim if fails BadInput(why) { why.is_true_of(problem) }
   claim if succeeds { matches_plain_orders(problem, result.timeline) }
   claim if succeeds and effort > 0 and problem.jobs.size <= 1000 {
@@ -67,13 +67,19 @@ pub spec fn has_no_timeline(problem: Problem) -> Bool {
   every other: Timeline { not timeline.is_faithful(problem, other) }
 }
 
-// Running the jobs as they're listed, or by due date, is no better.
+// The timeline keeps the rules, and runs the jobs as they're listed or by due date.
+pub spec fn is_plain(problem: Problem, plain: Timeline) -> Bool {
+  timeline.is_faithful(problem, plain)
+    and (plain.jobs() == problem.jobs or problem.is_by_due_date(plain.jobs()))
+}
+
+pub spec fn has_no_plain_timeline(problem: Problem) -> Bool {
+  every other: Timeline { not is_plain(problem, other) }
+}
+
 pub spec fn matches_plain_orders(problem: Problem, planned: Timeline) -> Bool {
   every plain: Timeline {
-    if timeline.is_faithful(problem, plain)
-        and (plain.jobs() == problem.jobs or problem.is_by_due_date(plain.jobs())) {
-      not plain.totals().beats(planned.totals())
-    }
+    if is_plain(problem, plain) { not plain.totals().beats(planned.totals()) }
   }
 }
 
@@ -142,6 +148,10 @@ fn good_timeline(problem: Problem, costs: Costs, effort: Effort) -> Timeline {
     no_route_carries_over(problem, costs)
   }
 
+  claim if fails NoOrder.gave_up { has_no_plain_timeline(problem) } by {
+    no_plain_order_carries_over(problem, costs)
+  }
+
   moves_per_round = min(moves_per_job * costs.tasks.size, max_moves_per_round)
   rounds = effort * min_moves_per_effort.ceil_div(moves_per_round)
   order = search.good_order(costs, first_route(costs), rounds, moves_per_round)
@@ -160,9 +170,14 @@ fn first_route(costs: Costs) -> List<Size> {
     routes.has_no_route(costs, initial_state.resin, routes.resin_counts(costs, costs.tasks))
   }
 
+  claim if fails NoOrder.gave_up { drafts.has_no_plain_order(costs) }
+
   var budget = route_budget + costs.resins.size.pow(3)
   outcome = routes.find(costs, initial_state.resin, routes.jobs_per_resin(costs), edit budget)
   if outcome is :found(route) { return route }
+
+  // In a sparse table, the search can miss a route that the list itself shows.
+  if drafts.plain_order(costs) is some(order) { return routes.route_of(costs, order) }
   obstacle = routes.find_obstacle(costs)
   fail if outcome is :gave_up and obstacle is none {
     NoOrder.gave_up

@@ -7,12 +7,20 @@ proof fn plain_orders_carry_over(problem: Problem, costs: Costs, order: [Task], 
   claim matches_plain_orders(problem, planned)
 
   prove every plain: Timeline {
-    if timeline.is_faithful(problem, plain)
-        and (plain.jobs() == problem.jobs or problem.is_by_due_date(plain.jobs())) {
-      not plain.totals().beats(planned.totals())
-    }
+    if is_plain(problem, plain) { not plain.totals().beats(planned.totals()) }
   } by {
-    agreement.matches_a_plain_timeline(problem, costs, order, plain)
+    agreement.is_plain_order(problem, costs, plain)
+  }
+}
+
+proof fn no_plain_order_carries_over(problem: Problem, costs: Costs) {
+  require costs.describes(problem)
+  claim if drafts.has_no_plain_order(costs) { has_no_plain_timeline(problem) }
+
+  if drafts.has_no_plain_order(costs) {
+    prove every other: Timeline { not is_plain(problem, other) } by {
+      if is_plain(problem, other) { agreement.is_plain_order(problem, costs, other) }
+    }
   }
 }
 
