@@ -1,6 +1,6 @@
 // A problem with its molds and resins numbered, so that a search can look up a changeover quickly.
 import ./bugs { ruled_out }
-import ./problem { Minutes, MoldChange, Problem }
+import ./problem { Minutes, MoldChange, Problem, max_minutes }
 import ./score { Score, Totals }
 
 // A setup by its numbers.
@@ -40,8 +40,20 @@ pub spec fn BadInput.is_true_of(self, problem: Problem) -> Bool {
       and (from == problem.setup.mold or problem.jobs.any(job => job.mold == from))
       and problem.jobs.any(job => job.mold == to)
       and every row, _ in problem.mold_changes { not row.covers(from, to) }
-    :too_long => true  // The limit is only tested.
+    :too_long => not has_ordinary_times(problem)
   }
+}
+
+const half_year = 180 * 24 * 60
+
+// There are at most a million jobs, and no run, mold change or purge takes over half a year.
+pub spec fn has_ordinary_times(problem: Problem) -> Bool {
+  problem.jobs.size <= 1_000_000
+    and every job in problem.jobs { job.run_minutes <= half_year }
+    and every _, minutes in problem.mold_changes { minutes <= half_year }
+    and every _, purge in problem.purges {
+      purge.materials.sum(material => material.minutes) + purge.load_minutes <= half_year
+    }
 }
 
 // The purge's minutes, or none if the transition is forbidden.
@@ -151,10 +163,18 @@ fn number(edit numbers: Map<Text, Size>, name: Str) -> Size {
 
 // Asks whether the worst order's total lateness fits, with room to add and subtract a few of them.
 fn sums_fit(problem: Problem) -> Bool {
+  claim if has_ordinary_times(problem) { result }
+
   longest_mold_change: i128 = problem.mold_changes.values().max() else 0
   longest_purge: i128 = problem.purges.map((_, purge) => purge.total_minutes()).max() else 0
   var worst_lateness: i128 = problem.jobs.map(job => (problem.start - job.due).abs()).max() else 0
-  for job in problem.jobs {
+  spec is_ordinary = has_ordinary_times(problem)
+  prove if is_ordinary { longest_mold_change <= half_year }
+  prove if is_ordinary { longest_purge <= half_year }
+  prove worst_lateness <= 2 * max_minutes
+  for at, job in problem.jobs {
+    invariant if is_ordinary { worst_lateness <= 2 * max_minutes + at * 3 * half_year }
+
     worst_lateness += longest_mold_change + longest_purge + job.run_minutes
   }
 
