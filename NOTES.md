@@ -1,6 +1,9 @@
 # Notes
 
 ## Open questions about the spec
+- **How hard must a long list try to meet its due dates?** The spec puts due dates first, and leaves
+  the search to the builder. Above 16 jobs we can't try every order, so a job can be late although
+  another order, perhaps with more changeover, has it on time. Rule 6 says what does hold.
 - **Which order is best when some job has to be late?** The spec only says that due dates come first.
   We take the fewest late jobs, then the fewest minutes late in total, then the least changeover. So
   one job may be made very late to keep two others on time.
@@ -17,7 +20,13 @@
 3. Every purge material I listed is run, in my order and for its full time, however urgent the job.
 4. The times add up: every mold change and purge is counted, and nothing overlaps.
 5. Every late job is named, and no job that's on time is.
-6. A due date is never given up to save changeover time.
+6. A due date is never given up to save changeover time. An order is less late if it has fewer late
+   jobs, or as many and fewer minutes late. However much changeover it would take:
+   - Up to 16 jobs, no allowed order is less late than my plan.
+   - Up to 1,000 jobs, with an effort of 1 or more, moving one job to another place never gives an
+     allowed order that's less late.
+   - At any length and effort, running the jobs as I listed them, or by due date, is never less
+     late. If either of those is allowed, I'm never told that no order was found.
 7. I'm told that no order exists, or that an order is the best possible, only when that's true.
 
 ## Other rules that a user would notice

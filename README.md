@@ -47,32 +47,69 @@ timeline of an order that you chose. [example/demo.stet](example/demo.stet) is a
 ## How it searches
 
 - **Up to 16 jobs** get the best possible order, in about a second at most.
-- **Longer lists** get batched drafts, which simulated annealing improves. That can miss the best
-  order, and can leave jobs late that needn't be, most of all if the due dates have almost no slack or
-  most transitions are forbidden. It takes about 2 s for 100 jobs, 15 s for 1,000, 20 s for 10,000
-  and a minute for 100,000. `--effort N`, or `plan`'s second argument, scales that. The default is 4,
-  and 0 gives just the draft, which takes a minute and 1 GB for a million jobs.
-- With a long list and a very sparse table, the search for any allowed order may give up. It then
-  says that there may still be one. Memory grows with the square of the number of resins.
+- **Longer lists** get batched drafts, which simulated annealing improves. Up to 1,000 jobs, single
+  jobs are then moved until no such move makes the plan less late. It takes about 2 s for 100 jobs,
+  15 s for 1,000, 20 s for 10,000 and a minute for 100,000. `--effort N`, or `plan`'s second
+  argument, scales that. The default is 4, and 0 gives just the draft, which takes a minute and 1 GB
+  for a million jobs.
+- With a long list and a very sparse table, the search for any allowed order may give up, unless the
+  jobs can run as they're listed or by due date. It then says that there may still be one. Memory
+  grows with the square of the number of resins.
+
+## What you can rely on for due dates
+
+An order is *less late* if it has fewer late jobs, or as many and fewer minutes late. This table
+is about allowed orders, however much changeover they take.
+
+| Jobs | Effort | None of these is less late than your plan |
+|-|-|-|
+| Up to 16 | Any | Any order at all |
+| Up to 1,000 | 1 or more | The plan with one job moved to another place |
+| Any number | Any | The jobs as you listed them, or by due date with ties as listed |
+
+So if you already have an on-time order, list the jobs in it, and the plan is on time too.
+
+**Above 16 jobs, that's all that's promised.** A job can be late although an on-time order exists,
+and the plan may have less changeover than that order. This is likeliest when due dates have almost
+no slack or most transitions are forbidden. Of 12 shuffled lists of 400 jobs, each built round an
+on-time order with whole-day due dates, 6 were left with one late job. It can happen with 100 jobs.
 
 ## What's proved and what's tested
 
+The proofs start from a `Problem` and end at what the library returns. The claims on `plan`, in
+src/sequencer.stet, state them.
+
 **Proved** of every timeline that the library returns:
-- Each job runs for its full time, after a mold change and purge that take their full times.
-- The purge materials are exactly the table's, in its order, each for its own time.
+- Each job runs exactly once, for its full time, and no resin transition is forbidden.
+- Each mold change takes the time in the most specific row of the mold table that covers it.
+- The purge materials are exactly the table's, in its order, each for its own time, and then the new
+  resin is loaded for its full time.
 - The steps follow one another with no gap or overlap, from the machine's starting time and setup.
-- The late list has exactly the jobs that end after they're due, and the changeover total is right.
+- The late list has exactly the jobs that end after they're due, with their minutes late, and the
+  changeover total is right.
 
-It's also proved that comparing two scores never favors less changeover over fewer late jobs, or,
-with equally many, over fewer minutes late.
+**Proved** of the order that `plan` chooses:
+- Every row of the table above.
+- A plan is marked as the best just when it has up to 16 jobs, and then no order is better.
+- No plan has more changeover than the jobs as listed or by due date, unless it's less late.
+- The score that the search compares is the returned timeline's.
+- The search only proposes an order that has each job once and is allowed, so laying it out is never
+  refused.
 
-**Checked on every call,** with a proof that no timeline gets past the check: each job appears
-exactly once, and no transition is forbidden.
+**Proved** of `plan`'s refusals:
+- "No order is allowed" is true, for a list of any length.
+- It only gives up on more than 16 jobs, and only if they can run neither as listed nor by due date.
+- A repeated id or a missing mold change is only reported if it's there.
+- Times are never called too large for up to a million jobs, if no run, mold change or purge takes
+  over 180 days.
 
 **Only tested:**
-- That up to 16 jobs get the best order, and that "no order is allowed" is true. These are compared
-  with trying every order, on lists of up to 6 jobs.
-- How good the order of a longer list is, and the scores that the search compares.
-- Which row of the mold table applies.
-- Reading the files, and printing. A script checks printed timelines of up to 50,000 jobs against
-  their input.
+- That a call finishes, and doesn't panic. Sums, indexes and two internal lookups are checked at run
+  time, so a slip there would stop the program and not give a wrong plan. A test runs the search on
+  the largest times that are accepted.
+- How good a long list's order is, beyond what's above, and how seldom the search gives up.
+- That more effort never gives a worse plan.
+- Which resins are named as the reason that no order is allowed.
+- Reading the files, printing, and the exit codes. Scripts check printed timelines of up to 50,000
+  jobs against their input, compare those of 7 to 16 jobs with the best of all orders, and try
+  moving single jobs in those of 150 and 400.
