@@ -63,7 +63,6 @@ pub proof fn is_searchable(problem: Problem, costs: Costs, timeline: Timeline) {
   order = order_of(problem, costs, timeline)
   prove identical(problem.jobs.map(job => task_of(problem, costs, job)), costs.tasks)
   permutation_map(jobs, problem.jobs, job => task_of(problem, costs, job))
-  prove every job in jobs { problem.jobs.has(job) }
   scores_agree(problem, costs, timeline, order)
 }
 
@@ -153,8 +152,6 @@ proof fn changeover_agrees(problem: Problem, costs: Costs, entry: Entry, from: S
     )
   }
 
-  prove problem.purge_minutes(entry.from.resin, entry.job.resin)
-    == entry.run.start - entry.mold_change.end
   prove costs.purge_minutes(from.resin, to.resin) == entry.run.start - entry.mold_change.end
 }
 

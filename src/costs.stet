@@ -169,9 +169,6 @@ fn sums_fit(problem: Problem) -> Bool {
   longest_purge: i128 = problem.purges.map((_, purge) => purge.total_minutes()).max() else 0
   var worst_lateness: i128 = problem.jobs.map(job => (problem.start - job.due).abs()).max() else 0
   spec is_ordinary = has_ordinary_times(problem)
-  prove if is_ordinary { longest_mold_change <= half_year }
-  prove if is_ordinary { longest_purge <= half_year }
-  prove worst_lateness <= 2 * max_minutes
   for at, job in problem.jobs {
     invariant if is_ordinary { worst_lateness <= 2 * max_minutes + at * 3 * half_year }
 

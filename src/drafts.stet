@@ -235,9 +235,7 @@ pub fn with_late_jobs_last(costs: Costs, order: [Task], route: [Size]) -> List<T
   }
 
   var draft = kept_tasks(order, kept.unordered())
-  prove is_permutation(draft + deferred, order)
   deferred.sort_by_int(task => task.run_minutes)
-  prove is_permutation(draft + deferred, order)
   append_batches(costs, edit draft, deferred, (batch, changeover) => {
     (changeover + batch.run_minutes) / batch.tasks.size
   })

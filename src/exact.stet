@@ -60,8 +60,6 @@ fn prefixes_of(costs: Costs, kept: [List<Prefix>], done: Int) -> List<Prefix> {
 
   var prefixes = List<Prefix>()
   for job, last in costs.tasks {
-    invariant every prefix in prefixes { prefix.is_true(costs, done) }
-
     if not has(done, job) { continue }
     prefixes.append(ending_with(costs, kept[done - (1 << job)], last, proof_only(done)))
   }

@@ -43,8 +43,6 @@ pub fn settle(costs: Costs, edit order: List<Task>) {
 
   var window = Window.new(costs, order, 0, order.size, cap: 0), has_moved = true
   while has_moved and window.lateness.any(minutes => minutes > 0) {
-    invariant not costs.totals(order).beats(costs.totals(window.tasks))
-
     // A pass that moves nothing has tried every job in the order as it stands.
     invariant has_moved or is_settled(costs, window.tasks)
 

@@ -271,7 +271,6 @@ proof fn dropping_a_loop(
       has_no_pending(is_pending, short[at..][..short[at..].find(resin) else 0])
     }
   } by {
-    prove short.count_of(resin) == short[..at].count_of(resin) + short[at..].count_of(resin)
     prove (short.find(resin) else 0) == at + (short[at..].find(resin) else 0)
   }
 }

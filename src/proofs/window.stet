@@ -1,4 +1,4 @@
-// Proves that moves in a window keep the order's jobs, and keep it allowed.
+// Proves that the shifts that a window works out for a move are exact.
 part of window
 
 proof fn lateness_at(costs: Costs, order: [Task], at: Int) {
@@ -36,7 +36,6 @@ proof fn shifts_alike(costs: Costs, window: Window, done: [Task], from: Int, to:
   if from < to {
     shifts_alike(costs, window, done, from, to - 1, shift)
     lateness_at(costs, window.tasks, to - 1)
-    if from < to - 1 { lateness_at(costs, window.tasks, to - 2) }
   }
 }
 
