@@ -72,7 +72,7 @@ So if you already have an on-time order, list the jobs in it, and the plan is on
 **Above 16 jobs, that's all that's promised.** A job can be late although an on-time order exists,
 and the plan may have less changeover than that order. This is likeliest when due dates have almost
 no slack or most transitions are forbidden. Of 12 shuffled lists of 400 jobs, each built round an
-on-time order with whole-day due dates, 6 were left with one late job. It can happen with 100 jobs.
+on-time order with whole-day due dates, 6 were left with one late job. It's rarer in shorter lists.
 
 ## What's proved and what's tested
 
@@ -91,7 +91,8 @@ src/sequencer.stet, state them.
 **Proved** of the order that `plan` chooses:
 - Every row of the table above.
 - A plan is marked as the best just when it has up to 16 jobs, and then no order is better.
-- No plan has more changeover than the jobs as listed or by due date, unless it's less late.
+- If the jobs can run as listed or by due date, the plan is less late than that, or has no more
+  changeover.
 - The score that the search compares is the returned timeline's.
 - The search only proposes an order that has each job once and is allowed, so laying it out is never
   refused.
