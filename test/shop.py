@@ -2,6 +2,7 @@
 import os
 import re
 import subprocess
+import tempfile
 from datetime import datetime, timedelta
 
 START = datetime(2027, 1, 1)
@@ -56,11 +57,12 @@ def run(jobs, purges, effort):
         ],
     }
     command = [os.environ["PROGRAM"], "--effort", str(effort)]
-    for name, lines in files.items():
-        with open(f"{name}.csv", "w") as file:
-            file.write("\n".join(lines) + "\n")
-        command += [f"--{name}", f"{name}.csv"]
-    return subprocess.run(command, capture_output=True, text=True)
+    with tempfile.TemporaryDirectory() as folder:
+        for name, lines in files.items():
+            with open(f"{folder}/{name}.csv", "w") as file:
+                file.write("\n".join(lines) + "\n")
+            command += [f"--{name}", f"{name}.csv"]
+        return subprocess.run(command, cwd=folder, capture_output=True, text=True)
 
 
 def changeover(purges, old, new):
