@@ -1,9 +1,8 @@
-import /src/problem { Job, MoldChange, Problem, Purge, PurgeMaterial, Setup, Transition }
-import /src/sequencer
+import moldseq { Job, MoldChange, Problem, Purge, PurgeMaterial, Setup, Transition }
 
 fn main() {
   scrub = PurgeMaterial { name: "scrub", minutes: 40 }
-  plan = sequencer.plan(Problem {
+  plan = moldseq.plan(Problem {
     jobs: [
       Job { id: "cups", mold: "cup", resin: "black", run_minutes: 180, due: 600 },
       Job { id: "lids", mold: "lid", resin: "clear", run_minutes: 120, due: 200 },

@@ -1,6 +1,6 @@
 // The command's times: minutes since 1970 on the plant's wall clock, with no time zone.
+import moldseq { Time }
 import time
-import ../problem { Time }
 
 const minutes_per_day = 24 * 60
 

@@ -1,10 +1,8 @@
 // Writes a plan, or the reason that there's none, for a person to read.
+import moldseq { BadInput, Entry, NoOrder, Plan, Span }
 import printf
 import unicode
 import ./clock
-import ../costs { BadInput }
-import ../sequencer { NoOrder, Plan }
-import ../timeline { Entry, Span }
 
 pub data PastTheCalendar {}
 

@@ -1,9 +1,9 @@
 // Reads the command's four CSV files.
 import csv
-import ./clock
-import ../problem {
+import moldseq {
   Job, Minutes, MoldChange, Purge, PurgeMaterial, Setup, Time, Transition, max_minutes,
 }
+import ./clock
 
 pub data BadFile { message: Text }
 

@@ -1,12 +1,10 @@
 // The command: reads a problem from four CSV files, and prints its timeline.
 import cli
 import io
+import moldseq { Problem }
 import system
-import ./command/input
-import ./command/report
-import ./costs
-import ./problem { Problem }
-import ./sequencer
+import ./input
+import ./report
 
 // Orders one injection molding machine's jobs, and prints the timeline. Exits with 0 if every job
 // is on time, 1 if some are late, 2 for bad input, 3 if it has no order, and 4 if output was lost.
@@ -15,7 +13,7 @@ data Options {
   machine: cli.File,  // CSV with start, mold, resin
   molds: cli.File,  // CSV with from, to, minutes
   purges: cli.File,  // CSV with from, to, via, load_minutes
-  effort: sequencer.Effort = sequencer.default_effort,  // how long to search, for over 16 jobs
+  effort: moldseq.Effort = moldseq.default_effort,  // how long to search, for over 16 jobs
 }
 
 Options is cli.Cli
@@ -50,10 +48,10 @@ fn read_problem(options: Options) -> Problem {
 
 fn run(options: Options) -> Exit {
   problem = read_problem(options)
-  plan = sequencer.plan(problem, options.effort) catch e {
+  plan = moldseq.plan(problem, options.effort) catch e {
     fail match e {
-      costs.BadInput(why) => Failure { exit: :bad_input, message: report.bad_input_text(why) }
-      sequencer.NoOrder(why) => Failure { exit: :no_order, message: report.no_order_text(why) }
+      moldseq.BadInput(why) => Failure { exit: :bad_input, message: report.bad_input_text(why) }
+      moldseq.NoOrder(why) => Failure { exit: :no_order, message: report.no_order_text(why) }
     }
   }
 
