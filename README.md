@@ -6,7 +6,7 @@ purges. It never makes a resin transition that the purge table leaves out.
 
 ## The command
 
-    stet release -o out/moldseq
+    stet release
     cd example
     ../out/moldseq --jobs jobs.csv --machine machine.csv --molds molds.csv --purges purges.csv
 
@@ -39,9 +39,12 @@ The files are CSV with a header row. Lengths of time are whole minutes.
 
 ## The library
 
-`sequencer.plan(problem)` takes a `Problem` (src/problem.stet) and returns a `Plan` with its
+Add it to your project with `stet add DIR shop/moldseq`, where DIR is this folder and `shop` is any
+scope that you like, and then write `import shop/moldseq`.
+
+`moldseq.plan(problem)` takes a `Problem` (src/problem.stet) and returns a `Plan` with its
 `Timeline` (src/timeline.stet), or fails with `BadInput` or `NoOrder`. It reads no files and no
-clock, and its times are minutes from any origin. `timeline.lay_out(problem, order)` gives the
+clock, and its times are minutes from any origin. `moldseq.lay_out(problem, order)` gives the
 timeline of an order that you chose. [example/demo.stet](example/demo.stet) is a whole program.
 
 ## How it searches
@@ -77,7 +80,7 @@ on-time order with whole-day due dates, 6 were left with one late job. It's rare
 ## What's proved and what's tested
 
 The proofs start from a `Problem` and end at what the library returns. The claims on `plan`, in
-src/sequencer.stet, state them.
+moldseq.stet, state them.
 
 **Proved** of every timeline that the library returns:
 - Each job runs exactly once, for its full time, and no resin transition is forbidden.

@@ -9,10 +9,10 @@ import ./report
 // Orders one injection molding machine's jobs, and prints the timeline. Exits with 0 if every job
 // is on time, 1 if some are late, 2 for bad input, 3 if it has no order, and 4 if output was lost.
 data Options {
-  jobs: cli.File,  // CSV with id, mold, resin, run_minutes, due
-  machine: cli.File,  // CSV with start, mold, resin
-  molds: cli.File,  // CSV with from, to, minutes
-  purges: cli.File,  // CSV with from, to, via, load_minutes
+  jobs: cli.File,                                   // CSV with id, mold, resin, run_minutes, due
+  machine: cli.File,                                // CSV with start, mold, resin
+  molds: cli.File,                                  // CSV with from, to, minutes
+  purges: cli.File,                                 // CSV with from, to, via, load_minutes
   effort: moldseq.Effort = moldseq.default_effort,  // how long to search, for over 16 jobs
 }
 

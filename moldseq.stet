@@ -1,16 +1,45 @@
 // The library's entry point: orders one machine's jobs, and returns their timeline.
-part proofs/sequencer
+pub module
 
-import ./agreement
-import ./bugs { ruled_out }
-import ./costs { BadInput, Costs, Task, initial_state }
-import ./drafts
-import ./exact
-import ./problem { Problem }
-import ./routes
-import ./search
-import ./settle { moved }
-import ./timeline { Timeline }
+part src/proofs/moldseq
+
+import ./src/agreement
+import ./src/bugs { ruled_out }
+import ./src/costs { Costs, Task, initial_state }
+import ./src/drafts
+import ./src/exact
+import ./src/problem
+import ./src/routes
+import ./src/score
+import ./src/search
+import ./src/settle { moved }
+import ./src/timeline
+
+// What the scheduler supplies.
+pub type Problem = problem.Problem
+pub type Job = problem.Job
+pub type Setup = problem.Setup
+pub type MoldChange = problem.MoldChange
+pub type Transition = problem.Transition
+pub type Purge = problem.Purge
+pub type PurgeMaterial = problem.PurgeMaterial
+pub type Minutes = problem.Minutes
+pub type Time = problem.Time
+
+pub const max_minutes = problem.max_minutes
+
+// What comes back.
+pub type Timeline = timeline.Timeline
+pub type Entry = timeline.Entry
+pub type Span = timeline.Span
+pub type PurgeStep = timeline.PurgeStep
+pub type LateJob = timeline.LateJob
+pub type Totals = score.Totals
+
+// Why a call fails.
+pub type BadInput = costs.BadInput
+pub type BadOrder = timeline.BadOrder
+pub type Obstacle = routes.Obstacle
 
 // The lookups that the search for a route may make, on top of what an easy case takes.
 const route_budget = 300_000_000
@@ -53,6 +82,16 @@ pub fn plan(problem: Problem, effort: Effort = default_effort) -> Plan fails Bad
   } else {
     Plan { timeline: good_timeline(problem, costs, effort), is_optimal: false }
   }
+}
+
+// The timeline of an order that you chose. `order` lists positions in `problem.jobs`.
+pub fn lay_out(problem: Problem, order: [Int]) -> Timeline fails BadOrder {
+  claim if timeline.is_possible(problem, order) { succeeds }
+  claim if succeeds {
+    timeline.is_faithful(problem, result) and result.jobs() == order.map(at => problem.jobs[at])
+  }
+
+  timeline.lay_out(problem, order)
 }
 
 // No timeline that keeps the rules has fewer late jobs, or as many and fewer minutes late, or the

@@ -1,6 +1,6 @@
 import random
-import ./brute_force { Totals }
-import ./samples { allow, job, random_problem, resin_puzzle, shop }
+import ./src/brute_force { Totals }
+import ./src/samples { allow, job, random_problem, resin_puzzle, shop }
 
 fn Plan.ids(self) -> List<Text> { @timeline.entries.map(entry => entry.job.id) }
 

@@ -1,5 +1,5 @@
 // Carries what the search guarantees of its order over to the timeline that's returned.
-part of sequencer
+part of moldseq
 
 proof fn plain_orders_carry_over(problem: Problem, costs: Costs, order: [Task], planned: Timeline) {
   require costs.describes(problem), drafts.matches_plain_orders(costs, order)
