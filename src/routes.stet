@@ -7,6 +7,9 @@ part proofs/routes
 
 import ./costs { Costs, Task, initial_state }
 
+// The search recurses for each stop, and this many fit well within a program's stack.
+const max_stops = 50_000
+
 pub type Outcome = found(List<Size>) | impossible | gave_up
 
 // Why there's no route, in terms that point to the missing entries.
@@ -21,6 +24,7 @@ type Search {
   dead_ends: Set<List<Int>> = Set(),
   budget: Int,
 }
+  claim @route.size <= max_stops
 
 pub spec fn is_walk(costs: Costs, from: Int, stops: [Size]) -> Bool {
   every at, stop in stops {
