@@ -43,4 +43,6 @@
 - A repeated job id, or a repeated row in either table, is refused.
 - Columns may come in any order or case, and extra ones are ignored.
 - The same input and effort always give the same plan, and more effort never gives a worse one.
+- The search for an allowed order gives up once it has strung together 50,000 changes of resin. The
+  jobs are then tried as listed and by due date.
 - The command refuses a plan that would run past the year 9999.

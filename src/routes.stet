@@ -126,6 +126,7 @@ fn Search.finish_from(edit self, costs: Costs, resin: Size) -> Bool {
     return false
   }
 
+  // allow(may-not-terminate): each level adds a stop, and there are at most `max_stops`
   if @cross_to_pending(costs, resin, []) { return true }
   @dead_ends.add(position)
   false
@@ -207,6 +208,11 @@ fn Search.step_to(edit self, costs: Costs, resin: Size, behind: [Size], next: Si
   claim result
     or @budget < 0
     or is_bad_step(costs, resin, old @jobs_left, old @is_pending, behind, next)
+
+  if @route.size >= max_stops {
+    @budget = min(@budget, -1)  // The search gives up, since a longer route may exist.
+    return false
+  }
 
   was_pending = @is_pending[next]
   @jobs_left[next] -= 1
