@@ -75,3 +75,13 @@ test "a damaged file is read or refused, without a panic" (position: u8, new_byt
   if new_byte is some(byte) { bytes[at] = byte } else { bytes.truncate(at) }
   _ = refusal(() => _ = read_jobs(bytes.utf8_lossy()))
 }
+
+test "any kind of space around a name or a number is dropped" {
+  space = each("\t", "\u{a0}", "\u{202f}", "\u{3000}")
+  jobs = "~id~,mold,resin,run_minutes,due\n~a~,~cup~,~black~,~5~,~2027-01-06~\n~,~,~,~,~"
+  expect read_jobs(jobs.replace("~", space)) == read_jobs(jobs.replace("~", ""))
+  purges = "{purge_header}~a~,~b~,~scrub~:~40~;~natural~:~20~,5\nb,a,~,5"
+  expect read_purges(purges.replace("~", space)) == read_purges(purges.replace("~", ""))
+  expect job_refusal("a,{space},r,1,2027-01-06") == "line 2: mold is blank"
+  expect purge_refusal("a,b,x:1;{space}:5,5").starts_with("line 2: via must be")
+}
