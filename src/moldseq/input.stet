@@ -3,6 +3,7 @@ import csv
 import moldseq {
   Job, Minutes, MoldChange, Purge, PurgeMaterial, Setup, Time, Transition, max_minutes,
 }
+import unicode
 import ./clock
 
 pub data BadFile { message: Text }
@@ -74,21 +75,22 @@ fn parse_materials(text: Str) -> List<PurgeMaterial>? {
   if text.is_empty() { return materials }
   for item in text.split(';') {
     // Cutting at the first colon refuses "a:1 b:2", which would otherwise lose a's time.
-    (name, minutes) = item.cut(':')
-    if name.is_blank() { return none }
-    materials.push(PurgeMaterial { name: name.trim(), minutes: try parse_minutes(try minutes) })
+    (padded_name, minutes) = item.cut(':')
+    name = unicode.trim(padded_name)
+    if name.is_empty() { return none }
+    materials.push(PurgeMaterial { name, minutes: try parse_minutes(try minutes) })
   }
 
   materials
 }
 
-fn parse_minutes(text: Str) -> Minutes? { Minutes.of(try text.trim().to_int()) }
+fn parse_minutes(text: Str) -> Minutes? { Minutes.of(try unicode.trim(text).to_int()) }
 
 // Columns are found by name, in any order or case, and any others are ignored.
 fn each_row(text: Str, columns: [Str], handle: fn(Row) fails BadFile) fails BadFile {
   {
     var reader = csv.named_reader(text, ',')
-    reader.rename_columns(name => name.trim().lower_ascii())
+    reader.rename_columns(name => unicode.trim(name).lower_ascii())
     positions = columns.map(column => {
       reader.names.find_where(name => name == column)
         else fail BadFile { message: "there's no column named {column}" }
@@ -96,11 +98,11 @@ fn each_row(text: Str, columns: [Str], handle: fn(Row) fails BadFile) fails BadF
 
     while reader.next() {
       // A spreadsheet saves an empty row as a line of commas.
-      if reader.row.all(cell => cell.is_blank()) { continue }
+      if reader.row.all(cell => unicode.trim(cell).is_empty()) { continue }
       handle(Row {
         line: reader.line,
         columns,
-        cells: positions.map(at => copy reader.row[at].trim()),
+        cells: positions.map(at => copy unicode.trim(reader.row[at])),
       })
     }
   } catch csv.ParseError(e) {
