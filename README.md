@@ -107,6 +107,9 @@ moldseq.stet, state them.
 - Times are never called too large for up to a million jobs, if no run, mold change or purge takes
   over 180 days.
 
+**Proved** of `lay_out`: it keeps your order, accepts any that can run, and names only a fault that
+the order has.
+
 **Only tested:**
 - That a call finishes, and doesn't panic. Sums, indexes and two internal lookups are checked at run
   time, so a slip there would stop the program and not give a wrong plan. A test runs the search on

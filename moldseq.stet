@@ -87,6 +87,7 @@ pub fn plan(problem: Problem, effort: Effort = default_effort) -> Plan fails Bad
 // The timeline of an order that you chose. `order` lists positions in `problem.jobs`.
 pub fn lay_out(problem: Problem, order: [Int]) -> Timeline fails BadOrder {
   claim if timeline.is_possible(problem, order) { succeeds }
+  claim if fails BadOrder(why) { why.is_true_of(problem, order) }
   claim if succeeds {
     timeline.is_faithful(problem, result) and result.jobs() == order.map(at => problem.jobs[at])
   }

@@ -122,9 +122,36 @@ pub spec fn is_possible(problem: Problem, order: [Int]) -> Bool {
     and has_changeovers(problem, order.map(at => problem.jobs[at]))
 }
 
+// The fault that's named is one that this order has.
+pub spec fn BadOrder.is_true_of(self, problem: Problem, order: [Int]) -> Bool {
+  if self is :not_each_job_once {
+    return not is_permutation(order, range_list(0, problem.jobs.size))
+  }
+
+  every at in order { 0 <= at < problem.jobs.size }
+    and @is_among(problem, order.map(at => problem.jobs[at]))
+}
+
+spec fn BadOrder.is_among(self, problem: Problem, jobs: [Job]) -> Bool {
+  any at, job in jobs {
+    @is_between(problem, if at == 0 { problem.setup } else { jobs[at - 1].setup() }, job)
+  }
+}
+
+spec fn BadOrder.is_between(self, problem: Problem, setup: Setup, job: Job) -> Bool {
+  match self {
+    :not_each_job_once => false
+    :forbidden(from, to) =>
+      from == setup.resin and to == job.resin and problem.purge_minutes(from, to) is none
+    :no_mold_change_time(from, to) =>
+      from == setup.mold and to == job.mold and problem.mold_change_minutes(from, to) is none
+  }
+}
+
 // `order` lists positions in `problem.jobs`.
 pub fn lay_out(problem: Problem, order: [Int]) -> Timeline {
   claim if is_possible(problem, order) { succeeds }
+  claim if fails BadOrder(why) { why.is_true_of(problem, order) }
   claim if succeeds { is_faithful(problem, result) }
   claim if succeeds {
     result.entries.map(entry => entry.job) == order.map(at => problem.jobs[at])
@@ -140,6 +167,7 @@ pub fn lay_out(problem: Problem, order: [Int]) -> Timeline {
 
 fn jobs_in_order(jobs: [Job], order: [Int]) -> List<Job> {
   claim if is_permutation(order, range_list(0, jobs.size)) { succeeds }
+  claim if fails { fails BadOrder.not_each_job_once }
   claim if succeeds {
     is_permutation(result, jobs) and result == order.map(at => jobs[at])
   }
@@ -157,6 +185,7 @@ fn jobs_in_order(jobs: [Job], order: [Int]) -> List<Job> {
 
 fn lay_out_jobs(problem: Problem, jobs: [Job]) -> List<Entry> {
   claim if has_changeovers(problem, jobs) { succeeds }
+  claim if fails BadOrder(why) { why.is_among(problem, jobs) }
   claim if succeeds {
     result.map(entry => entry.job) == jobs
       and is_unbroken(problem, result)
@@ -186,6 +215,7 @@ fn lay_out_job(problem: Problem, from: Setup, start: Int, job: Job) -> Entry {
   }
 
   claim if succeeds { takes_its_full_time(problem, result) }
+  claim if fails BadOrder(why) { why.is_between(problem, from, job) }
 
   mold_minutes = problem.mold_change_minutes(from.mold, job.mold)
     else fail BadOrder.no_mold_change_time(from.mold, job.mold)
