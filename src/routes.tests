@@ -65,3 +65,41 @@ test "bridges take the shortest way that has spare jobs" {
   expect bridges(costs, 0, 4, [0, 1, 1, 0, 0], edit budget) == [1, 2]
   expect bridges(costs, 0, 4, [0, 1, 0, 0, 0], edit budget) is none
 }
+
+// The resins that listed transitions lead to from `from`, through resins that have jobs.
+fn reachable(problem: Problem, from: Str) -> Set<Text> {
+  var reached = Set<Text>()
+  reached.add(from)
+  for _ in problem.jobs {
+    for transition, _ in problem.purges {
+      if reached.has(transition.from) and problem.has_job_in(transition.to) {
+        reached.add(transition.to)
+      }
+    }
+  }
+
+  reached
+}
+
+fn Problem.has_job_in(self, resin: Str) -> Bool { @jobs.any(job => job.resin == resin) }
+
+test "what an obstacle says of its resins is true" {
+  var unreachable = 0, exclusive = 0
+  for seed in 0..1000 {
+    problem = random_problem(seed, 6, resin_count: 6)
+    match find_obstacle(Costs.new(problem)) {
+      some(:unreachable(resin)) => {
+        expect problem.has_job_in(resin) and not reachable(problem, problem.setup.resin).has(resin)
+        unreachable += 1
+      }
+      some(:exclusive(first, second)) => {
+        expect problem.has_job_in(first) and not reachable(problem, second).has(first)
+        expect problem.has_job_in(second) and not reachable(problem, first).has(second)
+        exclusive += 1
+      }
+      none => {}
+    }
+  }
+
+  expect unreachable >= 10 and exclusive >= 10
+}
