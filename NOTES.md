@@ -3,14 +3,17 @@
 ## Open questions about the spec
 - **How hard must a long list try to meet its due dates?** The spec puts due dates first, and leaves
   the search to the builder. Above 16 jobs we can't try every order, so a job can be late although
-  another order, perhaps with more changeover, has it on time. Rule 6 says what does hold.
+  another order, perhaps with more changeover, has it on time. That has been seen with 40 jobs and a
+  sparse table, even at effort 100. Rule 6 says what does hold. We may also find no order at all
+  although one is allowed, which has been seen with 25 resins.
 - **Which order is best when some job has to be late?** The spec only says that due dates come first.
   We take the fewest late jobs, then the fewest minutes late in total, then the least changeover. So
   one job may be made very late to keep two others on time.
 - **Does a purge's time include its intermediate materials?** We take it that it doesn't. Each
   material has its own time, and these are added to the time for loading the new resin.
 - **Is a missing mold change forbidden, as a missing resin transition is?** We take it for a gap in
-  the data, and refuse the input, naming the two molds.
+  the data, and refuse the input, naming the two molds. We do so even if the purge table would never
+  let those two molds' jobs run one after the other.
 - **Can a purge overlap a mold change?** We take it that it can't. The mold is changed first.
 
 ## Rules that must always hold
@@ -38,10 +41,12 @@
 - Keeping a mold takes no time, and the command refuses a row that says otherwise.
 - A machine with no mold or an empty barrel is given a name for that, such as `none`, which the
   tables treat like any other.
-- Names are compared exactly, including case, once the spaces around them are dropped. A purge
+- Names are compared exactly, including case, once any kind of space around them is dropped. A purge
   material's name can't have `:` or `;` in the command's files.
 - A repeated job id, or a repeated row in either table, is refused.
-- Columns may come in any order or case, and extra ones are ignored.
+- Columns may come in any order or case, and extra ones are ignored, but no two may share a name.
+- Times in the files have two-digit hours, from 00 to 23. The end of a day is printed as 24:00, but
+  is written as the date alone.
 - The same input and effort always give the same plan, and more effort never gives a worse one.
 - The search for an allowed order gives up once it has strung together 50,000 changes of resin. The
   jobs are then tried as listed and by due date.

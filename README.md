@@ -49,15 +49,19 @@ timeline of an order that you chose. [example/demo.stet](example/demo.stet) is a
 
 ## How it searches
 
-- **Up to 16 jobs** get the best possible order, in about a second at most.
+- **Up to 16 jobs** get the best possible order, usually within a second. If every job is late and
+  has its own mold, it can take 5 s and 500 MB.
 - **Longer lists** get batched drafts, which simulated annealing improves. Up to 1,000 jobs, single
   jobs are then moved until no such move makes the plan less late. It takes about 2 s for 100 jobs,
   15 s for 1,000, 20 s for 10,000 and a minute for 100,000. `--effort N`, or `plan`'s second
   argument, scales that. The default is 4, and 0 gives just the draft, which takes a minute and 1 GB
-  for a million jobs.
-- With a long list and a very sparse table, the search for any allowed order may give up, unless the
-  jobs can run as they're listed or by due date. It then says that there may still be one. Memory
-  grows with the square of the number of resins.
+  for a million jobs. It takes about three times as long if every job is late. With 100 resins and a
+  very sparse table, even the draft can take most of a minute for 20,000 jobs.
+- With some 25 resins or more, several of which have few transitions, the search for any allowed
+  order may give up, unless the jobs can run as they're listed or by due date. It then says that
+  there may still be one. More effort doesn't help with that.
+- Memory grows with the square of the number of resins, and with the number of molds times those
+  that the mold table names under `from`. 10,000 such molds take about 900 MB.
 
 ## What you can rely on for due dates
 
@@ -75,7 +79,9 @@ So if you already have an on-time order, list the jobs in it, and the plan is on
 **Above 16 jobs, that's all that's promised.** A job can be late although an on-time order exists,
 and the plan may have less changeover than that order. This is likeliest when due dates have almost
 no slack or most transitions are forbidden. Of 12 shuffled lists of 400 jobs, each built round an
-on-time order with whole-day due dates, 6 were left with one late job. It's rarer in shorter lists.
+on-time order with whole-day due dates, 6 were left with one late job. With six resins that
+can only follow one another in a ring, 3 of 12 such lists of 40 jobs had up to three late, and 9 of
+12 lists of 100 had up to two.
 
 ## What's proved and what's tested
 
@@ -114,7 +120,8 @@ the order has.
 - That a call finishes, and doesn't panic. Sums, indexes and two internal lookups are checked at run
   time, so a slip there would stop the program and not give a wrong plan. A test runs the search on
   the largest times that are accepted.
-- How good a long list's order is, beyond what's above, and how seldom the search gives up.
+- How good a long list's order is, beyond what's above, including how much changeover it saves, and
+  how seldom the search gives up.
 - That more effort never gives a worse plan.
 - Which resins are named as the reason that no order is allowed.
 - Reading the files, printing, and the exit codes. Scripts check printed timelines of up to 50,000
